@@ -1,0 +1,112 @@
+// The rules that each host follows: start and stop instances as ordered, and report on them.
+import ./protocol { Orders, Report, Status, Version }
+
+// How a version's instances act once they're started. The controller never sees this.
+pub data Behavior {
+  startup: Int = 3,         // ticks from starting to being ready
+  drain: Int = 1,           // ticks from the order to stop to being gone
+  is_broken: Bool = false,  // If so, startup ends in failure.
+}
+
+pub data Instance {
+  version: Version,
+  status: Status = :starting,
+  age: Int = 0,  // ticks spent starting or stopping
+}
+
+fn Instance.is_changing(self) -> Bool { @status is :starting | :stopping }
+
+fn Instance.enter(edit self, status: Status) {
+  @status = status
+  @age = 0
+}
+
+// `next_id` and `revision` stand for what a real host keeps on its disk, so they survive a crash.
+pub type Host {
+  pub readonly instances: Map<Int, Instance> = Map(),
+  pub readonly next_id: Int = 0,
+  pub readonly revision: Int = 0,
+  pub readonly is_up: Bool = true,
+}
+
+pub fn Host.new() -> Host { Host {} }
+
+// Orders may come twice or out of turn, so they only speak for the ids below their `next_id`.
+pub fn Host.obey(edit self, orders: Orders) {
+  if not @is_up { return }
+
+  for id, edit instance in @instances {
+    if id < orders.next_id and not orders.wanted.has(id) and instance.status != :stopping {
+      instance.enter(:stopping)
+      @revision += 1
+    }
+  }
+
+  if orders.next_id <= @next_id { return }
+  for id, version in orders.wanted {
+    if @next_id <= id < orders.next_id { @instances[id] = Instance { version } }
+  }
+
+  @next_id = orders.next_id
+  @revision += 1
+}
+
+// Lets one tick pass. A version that isn't in `behaviors` has the default behavior.
+pub fn Host.tick(edit self, behaviors: Map<Version, Behavior>) {
+  var drained = Set<Int>()
+  for id, edit instance in @instances {
+    if not instance.is_changing() { continue }
+    behavior = behaviors.get(instance.version) else Behavior {}
+    instance.age += 1
+    if instance.status == :starting and instance.age >= behavior.startup {
+      instance.enter(if behavior.is_broken { :failing } else { :ready })
+      @revision += 1
+    } else if instance.status == :stopping and instance.age >= behavior.drain {
+      drained.add(id)
+      @revision += 1
+    }
+  }
+
+  @instances.retain((id, _) => not drained.has(id))
+}
+
+pub fn Host.report(self) -> Report {
+  var statuses = Map<Int, Status>()
+  for id, instance in @instances { statuses[id] = instance.status }
+  Report { revision: @revision, next_id: @next_id, statuses }
+}
+
+// Whether nothing will change here without an order or a fault.
+pub fn Host.is_idle(self) -> Bool { @instances.all((_, instance) => not instance.is_changing()) }
+
+pub fn Host.crash(edit self) {
+  @is_up = false
+  @instances.clear()
+  @revision += 1
+}
+
+pub fn Host.restart(edit self) { @is_up = true }
+
+// Makes up to `most` ready instances of this version fail, and returns how many did.
+pub fn Host.sicken(edit self, version: Str, most: Int) -> Int {
+  var sickened = 0
+  for _, edit instance in @instances {
+    if sickened < most and instance.version == version and instance.status == :ready {
+      instance.enter(:failing)
+      @revision += 1
+      sickened += 1
+    }
+  }
+
+  sickened
+}
+
+// Sends this version's failing instances through startup again.
+pub fn Host.recover(edit self, version: Str) {
+  for _, edit instance in @instances {
+    if instance.version == version and instance.status == :failing {
+      instance.enter(:starting)
+      @revision += 1
+    }
+  }
+}

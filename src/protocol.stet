@@ -1,0 +1,24 @@
+// The two messages that pass between the controller and a host.
+//
+// Each carries a whole state and not a change, so any later one makes up for a lost one. A host's
+// instances are numbered from 0, and no number is used twice. So an id that's below a message's
+// `next_id` and isn't listed in it is finished for good, and that stays true however late the
+// message arrives.
+
+pub type Version = Text
+pub type Status = starting | ready | failing | stopping
+
+// From the controller: the instances that the host should run.
+pub data Orders {
+  next_id: Int,  // The controller had given out every id below this.
+  wanted: Map<Int, Version>,
+}
+
+// From a host: the instances that it has.
+pub data Report {
+  revision: Int,  // This goes up with each change on the host, which puts its reports in order.
+  next_id: Int,   // The host will never again start an id below this.
+  statuses: Map<Int, Status>,
+}
+
+pub fn Report.shows_gone(self, id: Int) -> Bool { id < @next_id and not @statuses.has(id) }
