@@ -1,0 +1,72 @@
+// What the controller knows of one host. An instance is entered before it's ordered, and is struck
+// out only when the host reports it gone, so the ledger never has fewer than the host does.
+import ./protocol { Orders, Report, Status, Version }
+
+pub type State =
+  | unconfirmed  // ordered, but not yet in a report
+  | unready
+  | ready
+  | retiring  // told to stop, but not yet reported gone
+
+pub data Entry { version: Version, state: State }
+
+pub type Ledger {
+  pub readonly entries: Map<Int, Entry> = Map(),
+  pub readonly next_id: Int = 0,
+  pub readonly revision: Int = 0,        // of the newest report
+  pub readonly quiet_ticks: Int = 0,     // since the last report that wasn't out of date
+  pub readonly is_silent: Bool = false,  // If so, the last report is too old to rely on.
+}
+
+pub fn Ledger.new() -> Ledger { Ledger {} }
+
+pub fn Ledger.create(edit self, version: Str) {
+  @entries[@next_id] = Entry { version, state: :unconfirmed }
+  @next_id += 1
+}
+
+pub fn Ledger.retire(edit self, id: Int) {
+  require @entries.has(id)
+
+  @entries[id].state = :retiring
+}
+
+table state_after(state: State, reported: Status?) -> State {
+  :retiring | _            => :retiring
+  _         | none         => :unconfirmed
+  _         | some(:ready) => :ready
+  _         | _            => :unready
+}
+
+pub fn Ledger.receive(edit self, report: Report) {
+  if report.revision < @revision { return }
+  @quiet_ticks = 0
+  @is_silent = false
+  if report.revision == @revision { return }
+
+  @revision = report.revision
+  @entries.retain((id, _) => not report.shows_gone(id))
+  for id, edit entry in @entries {
+    entry.state = state_after(entry.state, report.statuses.get(id))
+  }
+}
+
+// Lets one tick pass. The host counts as silent after more than `timeout` ticks with no report.
+pub fn Ledger.tick(edit self, timeout: Int) {
+  @quiet_ticks += 1
+  @is_silent = @quiet_ticks > timeout
+}
+
+// Whether there's an order that the host hasn't yet been seen to carry out.
+pub fn Ledger.is_waiting(self) -> Bool {
+  @entries.any((_, entry) => entry.state is :unconfirmed | :retiring)
+}
+
+pub fn Ledger.orders(self) -> Orders {
+  var wanted = Map<Int, Version>()
+  for id, entry in @entries {
+    if entry.state != :retiring { wanted[id] = entry.version }
+  }
+
+  Orders { next_id: @next_id, wanted }
+}
