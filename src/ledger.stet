@@ -57,6 +57,8 @@ pub fn Ledger.tick(edit self, timeout: Int) {
   @is_silent = @quiet_ticks > timeout
 }
 
+pub fn Ledger.count_ready(self) -> Int { @entries.count((_, entry) => entry.state == :ready) }
+
 // Whether there's an order that the host hasn't yet been seen to carry out.
 pub fn Ledger.is_waiting(self) -> Bool {
   @entries.any((_, entry) => entry.state is :unconfirmed | :retiring)

@@ -1,0 +1,134 @@
+import ./protocol { Status }
+
+// Has every host report that it carried out its orders, and that only `failing` versions aren't
+// ready.
+fn Controller.hear_all(edit self, failing: [Text] = []) {
+  for host in 0..@ledgers.size {
+    orders = @ledgers[host].orders()
+    var statuses = Map<Int, Status>()
+    for id, version in orders.wanted {
+      statuses[id] = if failing.has(version) { :failing } else { :ready }
+    }
+
+    @receive(host, Report {
+      revision: @ledgers[host].revision + 1,
+      next_id: orders.next_id,
+      statuses,
+    })
+  }
+}
+
+// Returns the next wave, as in "-v1 +v2".
+fn Controller.wave(edit self) -> Text {
+  words = @reconcile().map(action => match action {
+    :create(version) => "+{version}"
+    :retire(version) => "-{version}"
+  })
+
+  words.join(" ")
+}
+
+// Four ready instances of v1, on two hosts.
+fn running(surge: Count, unavailable: Count, capacity: Int? = none) -> Controller {
+  var controller = Controller("v1", Limits { desired: 4, surge, unavailable }, 2, capacity)
+  _ = controller.reconcile()
+  controller.hear_all()
+  controller
+}
+
+test "instances are spread over the hosts" {
+  controller = running(surge: 1, unavailable: 1)
+  expect controller.ledgers.map(ledger => ledger.entries.size) == [2, 2] and controller.is_done()
+}
+
+test "a release goes in waves that use the whole surge and unavailability" {
+  var controller = running(surge: 1, unavailable: 1)
+  controller.release("v2")
+  for expected in ["-v1 +v2", "-v1 +v2", "-v1 +v2", "-v1 +v2"] {
+    expect not controller.is_done()
+    expect controller.wave() == expected
+    controller.hear_all()
+  }
+
+  expect controller.is_done() and controller.wave() == ""
+}
+
+test "unconfirmed creations and retirements both count toward the ceiling" {
+  var controller = running(surge: 2, unavailable: 1)
+  controller.release("v2")
+  expect controller.wave() == "-v1 +v2 +v2"
+  expect controller.wave() == "" and controller.counted() == 6 and controller.known_ready() == 3
+}
+
+test "a third version takes the place of the unready second one before the healthy first" {
+  var controller = running(surge: 2, unavailable: 0)
+  controller.release("v2")
+  expect controller.wave() == "+v2 +v2"
+  controller.hear_all(failing: ["v2"])
+  controller.release("v3")
+  controller.limits.unavailable = 1
+  expect controller.wave() == "-v2 -v2 -v1"
+}
+
+test "unready old instances are retired even below the floor" {
+  var controller = running(surge: 0, unavailable: 0)
+  controller.hear_all(failing: ["v1"])
+  controller.release("v2")
+  expect controller.wave() == "-v1 -v1 -v1 -v1"
+}
+
+test "a rollback keeps the instances that are left" {
+  var controller = running(surge: 1, unavailable: 1)
+  controller.release("v2")
+  expect controller.wave() == "-v1 +v2"
+  controller.hear_all(failing: ["v2"])
+  expect controller.roll_back()
+  expect controller.wave() == "-v2 +v1"
+}
+
+test "each rollback goes one release further back, and a repeated release isn't one" {
+  var controller = running(surge: 1, unavailable: 1)
+  for version in ["v2", "v3", "v3"] { controller.release(version) }
+  expect controller.roll_back() and controller.version == "v2"
+  expect controller.roll_back() and controller.version == "v1"
+  expect not controller.roll_back() and controller.version == "v1"
+}
+
+test "resizing creates or retires just the difference" {
+  var controller = running(surge: 1, unavailable: 3)
+  controller.limits.desired = 6
+  expect controller.wave() == "+v1 +v1"
+  controller.limits.desired = 3
+  expect controller.wave() == "-v1 -v1 -v1"
+  expect controller.known_ready() == 3  // The two unconfirmed ones went first.
+}
+
+test "shrinking during a stuck release gets back under the ceiling" {
+  var controller = running(surge: 3, unavailable: 0)
+  controller.release("v2")
+  expect controller.wave() == "+v2 +v2 +v2"
+  controller.hear_all(failing: ["v2"])
+  controller.limits = Limits { desired: 3, surge: 1, unavailable: 0 }
+  expect controller.wave() == "-v1 -v2 -v2"
+}
+
+test "nothing is created on a full host" {
+  var controller = running(surge: 2, unavailable: 0, capacity: 2)
+  controller.release("v2")
+  expect controller.wave() == ""
+}
+
+test "a silent host's instances are replaced elsewhere, but still count toward the ceiling" {
+  var controller = running(surge: 1, unavailable: 1)
+  controller.ledgers[0].tick(0)
+  expect controller.known_ready() == 2
+  expect controller.wave() == "+v1"
+  expect controller.ledgers.map(ledger => ledger.entries.size) == [2, 3]
+}
+
+test "a controller that hears from nobody retires nothing healthy" {
+  var controller = running(surge: 4, unavailable: 4)
+  controller.tick(0)
+  controller.release("v2")
+  expect controller.wave() == ""
+}
