@@ -22,9 +22,7 @@ pub data Packet<T> { message: T, ticks_left: Int }
 // The messages that are on their way from one node to another.
 pub data Channel<T> { packets: List<Packet<T>> = [] }
 
-pub fn Channel.send<T: Copy>(edit self, message: T, delays: [Int]) {
-  from message
-
+pub fn Channel.send<T: Copy + Owned>(edit self, message: T, delays: [Int]) {
   for delay in delays { @packets.push(Packet { message, ticks_left: delay }) }
 }
 

@@ -1,0 +1,168 @@
+// Random releases, resizes and faults on a bad network. The rules are checked on the hosts' real
+// instances after every tick, with counts and limits that are worked out here.
+import ./protocol { Status }
+
+const hosts = 3
+const versions: List<Text> = ["quick", "slow", "broken"]
+
+type Faults = no_faults | cuts | all
+
+// A cluster, and what the checks remember of its past.
+type Trial {
+  cluster: Cluster,
+  environment: Environment,
+  rng: random.Rng,
+  allowed: Int = 0,   // The ceiling, or an earlier and higher one that hasn't been worked off.
+  promised: Int = 0,  // The floor, or as much of it as has been reached.
+  gone: Set<(Int, Int)> = Set(),
+}
+
+fn Trial.new(seed: Int) -> Trial {
+  var rng = random.new(seed)
+  conditions = Conditions {
+    max_delay: rng.between(1, 12),
+    loss: 20 * rng.below(3),
+    repeats: 30 * rng.below(2),
+  }
+
+  behaviors: Map<Version, Behavior> = Map.of_pairs([
+    ("quick", Behavior { startup: 1 }),
+    ("slow", Behavior { startup: 7, drain: 5 }),
+    ("broken", Behavior { is_broken: true }),
+  ])
+
+  limits = Limits { desired: rng.below(9), surge: rng.below(4), unavailable: rng.below(4) }
+  capacity: Int? = if rng.chance(0.5) { 3 } else { none }
+  Trial {
+    cluster: Cluster("quick", limits, hosts, capacity, seed),
+    environment: Environment { conditions, behaviors, timeout: rng.between(3, 20) },
+    rng,
+  }
+}
+
+fn Trial.random_event(edit self, faults: Faults) -> Event {
+  version = versions[@rng.below(versions.size)]
+  host = @rng.below(hosts)
+  kinds = match faults {
+    :no_faults => 6
+    :cuts => 8
+    :all => 12
+  }
+
+  match @rng.below(kinds) {
+    0 | 1 => :release(version)
+    2 => :rollback
+    3 => :replicas(@rng.below(9))
+    4 => :surge(@rng.below(4))
+    5 => :unavailable(@rng.below(4))
+    6 => :cut(host)
+    7 => :heal(host)
+    8 => :crash(host)
+    9 => :restart(host)
+    10 => :sicken(@rng.below(4), version)
+    else => :recover(version)
+  }
+}
+
+// Each real instance, by its host and id.
+fn Cluster.instances(self) -> Map<(Int, Int), (Version, Status)> {
+  var all = Map<(Int, Int), (Version, Status)>()
+  for host, site in @sites {
+    for id, instance in site.host.instances {
+      all[(host, id)] = (instance.version, instance.status)
+    }
+  }
+
+  all
+}
+
+fn Trial.checked_tick(edit self, event: Event?, faults: Faults) {
+  before = @cluster.instances()
+  if event is some(happening) {
+    @cluster.apply(happening) catch NothingToRollBack(_) {}
+  }
+
+  actions = @cluster.tick(@environment)
+  after = @cluster.instances()
+  controller = @cluster.controller
+  Limits { desired, surge, unavailable } = controller.limits
+
+  @allowed = max(desired + surge, min(@allowed, controller.counted()))
+  expect after.size <= controller.counted() <= @allowed
+  if controller.capacity is some(most) {
+    expect @cluster.sites.all(site => site.host.instances.size <= most)
+  }
+
+  // If no instance fails or crashes, the floor holds for the real ready count too.
+  @promised = min(desired - unavailable, max(@promised, controller.known_ready()))
+  if faults != :all {
+    expect after.values().count(pair => pair.1 == :ready) >= @promised
+  }
+
+  @gone.extend(before.keys().filter(key => not after.has(key)))
+  expect not after.keys().any(key => @gone.has(key))
+  expect actions.all(action => action is :retire(_) or action == :create(controller.version))
+}
+
+fn Trial.stir(edit self, faults: Faults) {
+  for _ in 0..200 {
+    event: Event? = if @rng.chance(0.12) { @random_event(faults) } else { none }
+    @checked_tick(event, faults)
+  }
+}
+
+// A short timeout on a lossy network keeps taking hosts for silent, so this uses a long one.
+fn Trial.settle(edit self, faults: Faults) {
+  @environment.timeout = 40
+  for _ in 0..2000 {
+    @checked_tick(none, faults)
+    if @cluster.is_at_rest(@environment.conditions) { return }
+  }
+
+  panic("the cluster never came to rest")
+}
+
+test "whatever came before, the last release finishes once the faults are mended" (
+  seed: u32,
+  faults: Faults,
+) {
+  var trial = Trial(seed)
+  trial.stir(faults)
+  for host in 0..hosts {
+    trial.checked_tick(:heal(host), faults)
+    trial.checked_tick(:restart(host), faults)
+  }
+
+  limits = trial.cluster.controller.limits
+  if limits.surge + limits.unavailable == 0 { trial.checked_tick(:surge(1), faults) }
+  version = versions[trial.rng.below(2)]
+  trial.checked_tick(:release(version), faults)
+  trial.checked_tick(:recover(version), faults)
+  trial.settle(faults)
+
+  expect trial.cluster.controller.is_done()
+  expect trial.cluster.instances().values() == List.filled(limits.desired, (version, Status.ready))
+}
+
+test "a cluster that's at rest stays as it is, even with faults unmended" (seed: u32) {
+  var trial = Trial(seed)
+  trial.stir(:all)
+  trial.settle(:all)
+  instances = trial.cluster.instances()
+  counted = trial.cluster.controller.counted()
+  for _ in 0..30 {
+    expect trial.cluster.tick(trial.environment).is_empty()
+    expect trial.cluster.instances() == instances and trial.cluster.controller.counted() == counted
+  }
+}
+
+test "very late reports cause no extra instances" {
+  environment = Environment { conditions: Conditions { min_delay: 50, max_delay: 50 } }
+  var cluster = Cluster("v1", Limits { desired: 5, surge: 3, unavailable: 0 }, 2, none, 1)
+  var created = 0
+  for _ in 0..200 {
+    created += cluster.tick(Environment { ..environment, timeout: 60 }).size
+  }
+
+  expect created == 5 and cluster.running() == 5 and cluster.controller.is_done()
+}
