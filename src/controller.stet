@@ -3,7 +3,8 @@
 import ./ledger { Entry, Ledger }
 import ./protocol { Report, Version }
 
-pub type Count = Int where 0 <= it <= 1_000_000, "has to be from 0 to 1,000,000"
+// The limit only keeps the arithmetic and the memory in bounds.
+pub type Count = Int where 0 <= it <= 1_000_000
 
 pub data Limits { desired: Count, surge: Count, unavailable: Count }
 

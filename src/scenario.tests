@@ -1,0 +1,116 @@
+const least = "running v1\nreplicas 4\n"
+
+test "every setting is read" {
+  scenario = parse("""
+    # A comment, and a blank line.
+
+    running v1
+    replicas 6  # Another comment.
+    surge 2
+    unavailable 3
+    hosts 4
+    capacity 5
+    delay 2..7
+    loss 10%
+    repeats 20%
+    timeout 30
+    patience 400
+    seed -8
+    version v1 drain 9 broken startup 11
+    """)
+
+  expect scenario == Scenario {
+    hosts: 4,
+    capacity: 5,
+    limits: Limits { desired: 6, surge: 2, unavailable: 3 },
+    environment: Environment {
+      conditions: Conditions { min_delay: 2, max_delay: 7, loss: 10, repeats: 20 },
+      behaviors: Map.of_pairs([("v1", Behavior { startup: 11, drain: 9, is_broken: true })]),
+      timeout: 30,
+    },
+    seed: -8,
+    patience: 400,
+    versions: ["v1"],
+  }
+}
+
+test "the default timeout allows for the delay" {
+  expect parse(least + "delay 25").environment.timeout == 35
+}
+
+test "every event is read, and they're put in order by tick and then by line" {
+  scenario = parse(
+    least + """
+      at 9 release v3
+      at 9 rollback
+      at 0 release v2
+      at 10 replicas 1
+      at 11 surge 2
+      at 12 unavailable 3
+      at 13 cut h1
+      at 14 heal h2
+      at 15 crash h3
+      at 16 restart h1
+      at 17 fail 2 v3
+      at 18 recover v1
+      """
+  )
+
+  expected: List<Event> = [
+    :release("v2"),
+    :release("v3"),
+    :rollback,
+    :replicas(1),
+    :surge(2),
+    :unavailable(3),
+    :cut(0),
+    :heal(1),
+    :crash(2),
+    :restart(0),
+    :sicken(2, "v3"),
+    :recover("v1"),
+  ]
+
+  expect scenario.events.map(scheduled => scheduled.event) == expected
+  expect scenario.versions.join(" ") == "v1 v2 v3"
+}
+
+fn complaint(text: Str) -> Text {
+  _ = parse(text) catch mistake { return mistake.text() }
+  "no mistake"
+}
+
+table Wrong  | line: Str              | message: Str {
+  unknown    | "colour red"           | "'colour red' isn't a setting"
+  twice      | "replicas 5"           | "'replicas' is given twice"
+  negative   | "surge -1"             | "expected a number from 0 to 1,000,000, not '-1'"
+  huge       | "at 1000001 rollback"  | "expected a number from 0 to 1,000,000, not '1000001'"
+  no_hosts   | "hosts 0"              | "expected a number from 1 to 1,000,000, not '0'"
+  backward   | "delay 5..2"           | "expected a number from 5 to 1,000,000, not '2'"
+  share      | "loss 101%"            | "expected 0% to 100%, not '101%'"
+  seed       | "seed x"               | "'x' isn't a whole number"
+  host       | "at 1 cut h4"          | "expected a host from h1 to h3, not 'h4'"
+  bare_at    | "at"                   | "expected a tick and an event after 'at'"
+  event      | "at 1 release"         | "'release' isn't an event"
+  behavior   | "version v1 startup"   | "expected 'startup TICKS', 'drain TICKS' or 'broken'"
+  unused     | "version v2 broken"    | "v2 is never running or released"
+  misspelled | "at 1 fail 1 V1"       | "V1 is never running or released"
+  escape     | "at 1 release \u{1b}x" | "there's a control character here"
+}
+
+test "a mistake is named, with its line" {
+  wrong = each(Wrong.all)
+  expect complaint(least + wrong.line) == "line 3: {wrong.message}"
+}
+
+expect complaint("") == "'running' is missing"
+expect complaint("running v1") == "'replicas' is missing"
+
+const vocabulary: List<Text> = [
+  "\n", "at", "version", "v1", "startup", "broken", "delay", "3..1", "..", "0", "7", "fail", "cut",
+  "h0", "h1", "loss", "%", "-9223372036854775808", "é",
+]
+
+test "no jumble of words causes a panic" (picks: List<u8>) {
+  _ = complaint(least + picks.map(pick => vocabulary[Int(pick) % vocabulary.size]).join(" "))
+}
