@@ -1,0 +1,100 @@
+// Plays a scenario on a cluster, and keeps a row for each tick in which something happened.
+import ./cluster { Cluster, Environment, NothingToRollBack }
+import ./controller { Action }
+import ./network { Conditions }
+import ./scenario { Scenario, Scheduled, host_name }
+import ./timeline { Counts, Row }
+
+pub table Outcome | note: Str {
+  done            | "done"
+  stalled         | "stalled"
+  out_of_time     | "out of time"
+}
+
+pub data Run { rows: List<Row>, outcome: Outcome }
+
+// Deploys the first version by the usual rules, on a perfect network, before the clock starts.
+fn warmed_up(scenario: Scenario) -> Cluster {
+  environment = Environment { behaviors: scenario.environment.behaviors }
+  var cluster =
+    Cluster(scenario.versions[0], scenario.limits, scenario.hosts, scenario.capacity, scenario.seed)
+  loop {
+    _ = cluster.tick(environment)
+    if cluster.is_at_rest(environment.conditions) { return cluster }
+  }
+}
+
+fn describe_wave(actions: [Action]) -> List<Text> {
+  var times = Map<Action, Int>()
+  for action in actions { times.increment(action) }
+  times.map((action, count) => match action {
+    :create(version) => "create {count} {version}"
+    :retire(version) => "retire {count} {version}"
+  })
+}
+
+// Lets one tick pass, and returns notes on what the controller noticed and ordered.
+fn tick_with_notes(edit cluster: Cluster, environment: Environment) -> List<Text> {
+  was_silent = cluster.controller.ledgers.map(ledger => ledger.is_silent)
+  actions = cluster.tick(environment)
+
+  var notes = List<Text>()
+  for host, ledger in cluster.controller.ledgers {
+    if ledger.is_silent == was_silent[host] { continue }
+    notes.push("{host_name(host)} {if ledger.is_silent { "is silent" } else { "is back" }}")
+  }
+
+  notes + describe_wave(actions)
+}
+
+// Returns none while there's still something to wait for.
+fn judge(cluster: Cluster, conditions: Conditions, is_last_tick: Bool = false) -> Outcome? {
+  if not cluster.is_at_rest(conditions) {
+    return if is_last_tick { :out_of_time } else { none }
+  }
+
+  if cluster.controller.is_done() { :done } else { :stalled }
+}
+
+fn make_row(tick: Int?, counts: Counts, take notes: List<Text>, outcome: Outcome?) -> Row {
+  if outcome is some(reached) { notes.push(reached.note) }
+  Row { tick, counts, notes }
+}
+
+// Applies the event, and returns a note on it.
+fn apply_with_note(edit cluster: Cluster, due: Scheduled) -> Text {
+  cluster.apply(due.event) catch NothingToRollBack(_) {
+    fail due.line.mistake("there's no release to roll back")
+  }
+
+  if due.event == :rollback { return "rollback to {cluster.controller.version}" }
+  due.line.words[2..].join(" ")
+}
+
+pub fn run(scenario: Scenario) -> Run {
+  Scenario { environment, events, versions, .. } = scenario
+  last_tick = (events.last()?.tick else 0) + scenario.patience
+  var cluster = warmed_up(scenario)
+  var shown = judge(cluster, Conditions {})  // what the latest row says
+  var rows: List<Row> = [make_row(none, Counts.of(cluster, versions), [], shown)]
+  var tick = 0, next_event = 0
+  loop {
+    var notes = List<Text>()
+    while events.get(next_event) is some(due) and due.tick == tick {
+      notes.push(apply_with_note(edit cluster, due))
+      next_event += 1
+    }
+
+    notes.append(tick_with_notes(edit cluster, environment))
+    counts = Counts.of(cluster, versions)
+    outcome = judge(cluster, environment.conditions, is_last_tick: tick == last_tick)
+    is_new_outcome = outcome is not none and outcome != shown
+    if is_new_outcome or not notes.is_empty() or counts != rows[rows.size - 1].counts {
+      rows.push(make_row(tick, counts, notes, outcome))
+      shown = outcome
+    }
+
+    if outcome is some(final) and next_event == events.size { return Run { rows, outcome: final } }
+    tick += 1
+  }
+}
