@@ -1,6 +1,7 @@
 // Random releases, resizes and faults on a bad network. The rules are checked on the hosts' real
 // instances after every tick, with counts and limits that are worked out here.
 import ./protocol { Status }
+import ./stall
 
 const hosts = 3
 const versions: List<Text> = ["quick", "slow", "broken"]
@@ -101,6 +102,7 @@ fn Trial.checked_tick(edit self, event: Event?, faults: Faults) {
 
   @gone.extend(before.keys().filter(key => not after.has(key)))
   expect not after.keys().any(key => @gone.has(key))
+  expect not stall.explain(controller).is_empty()
   expect actions.all(action => action is :retire(_) or action == :create(controller.version))
 }
 

@@ -59,10 +59,12 @@ pub fn Ledger.tick(edit self, timeout: Int) {
 
 pub fn Ledger.count_ready(self) -> Int { @entries.count((_, entry) => entry.state == :ready) }
 
-// Whether there's an order that the host hasn't yet been seen to carry out.
-pub fn Ledger.is_waiting(self) -> Bool {
-  @entries.any((_, entry) => entry.state is :unconfirmed | :retiring)
+// The orders that the host hasn't yet been seen to carry out.
+pub fn Ledger.count_awaited(self) -> Int {
+  @entries.count((_, entry) => entry.state is :unconfirmed | :retiring)
 }
+
+pub fn Ledger.is_waiting(self) -> Bool { @count_awaited() > 0 }
 
 pub fn Ledger.orders(self) -> Orders {
   var wanted = Map<Int, Version>()

@@ -39,12 +39,12 @@ test "a run depends on its seed alone" with scenarios {
   })
 }
 
-test "a release that stops short exits with 1" with scenarios {
+test "a release that stops short says why, and exits with 1" with scenarios {
   with_tool(() => {
     release = "running v1\nreplicas 2\nat 1 release v2\n"
     for (setting, note) in [("version v2 broken", "stalled"), ("patience 2", "out of time")] {
       result = run_command("", input: release + setting)
-      expect result.exit_code == 1 and result.stdout.contains(note)
+      expect result.exit_code == 1 and result.stdout.contains("{note}\n       - ")
     }
   })
 }

@@ -1,8 +1,9 @@
 // Plays a scenario on a cluster, and keeps a row for each tick in which something happened.
 import ./cluster { Cluster, Environment, NothingToRollBack }
-import ./controller { Action }
+import ./controller { Action, Controller }
 import ./network { Conditions }
 import ./scenario { Scenario, Scheduled, host_name }
+import ./stall
 import ./timeline { Counts, Row }
 
 pub table Outcome | note: Str {
@@ -56,9 +57,11 @@ fn judge(cluster: Cluster, conditions: Conditions, is_last_tick: Bool = false) -
   if cluster.controller.is_done() { :done } else { :stalled }
 }
 
-fn make_row(tick: Int?, counts: Counts, take notes: List<Text>, outcome: Outcome?) -> Row {
-  if outcome is some(reached) { notes.push(reached.note) }
-  Row { tick, counts, notes }
+fn with_outcome(take row: Row, outcome: Outcome?, controller: Controller) -> Row {
+  reached = outcome else return row
+  row.notes.push(reached.note)
+  if reached != :done { row.reasons = stall.explain(controller) }
+  row
 }
 
 // Applies the event, and returns a note on it.
@@ -76,7 +79,8 @@ pub fn run(scenario: Scenario) -> Run {
   last_tick = (events.last()?.tick else 0) + scenario.patience
   var cluster = warmed_up(scenario)
   var shown = judge(cluster, Conditions {})  // what the latest row says
-  var rows: List<Row> = [make_row(none, Counts.of(cluster, versions), [], shown)]
+  start = Row { tick: none, counts: Counts.of(cluster, versions) }
+  var rows: List<Row> = [with_outcome(start, shown, cluster.controller)]
   var tick = 0, next_event = 0
   loop {
     var notes = List<Text>()
@@ -90,7 +94,7 @@ pub fn run(scenario: Scenario) -> Run {
     outcome = judge(cluster, environment.conditions, is_last_tick: tick == last_tick)
     is_new_outcome = outcome is not none and outcome != shown
     if is_new_outcome or not notes.is_empty() or counts != rows[rows.size - 1].counts {
-      rows.push(make_row(tick, counts, notes, outcome))
+      rows.push(with_outcome(Row { tick, counts, notes }, outcome, cluster.controller))
       shown = outcome
     }
 

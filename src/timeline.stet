@@ -37,6 +37,7 @@ pub data Row {
   tick: Int?,  // This is none for the state at the start.
   counts: Counts,
   notes: List<Text> = [],
+  reasons: List<Text> = [],  // for a stall, printed below the row
 }
 
 fn Row.cells(self) -> List<Text> {
@@ -69,5 +70,14 @@ pub fn format(versions: [Version], rows: [Row]) -> Text {
 
   var cells: List<List<Text>> = [heading]
   cells.append(rows.map(row => row.cells()))
-  unicode.format_table(cells, List.filled(heading.size, unicode.Align.right))
+  aligned = unicode.format_table(cells, List.filled(heading.size, unicode.Align.right))
+  lines = aligned.lines()
+
+  var output = "{lines[0]}\n"
+  for index, row in rows {
+    output.add("{lines[index + 1]}\n")
+    for reason in row.reasons { output.add("       - {reason}\n") }
+  }
+
+  output
 }

@@ -1,0 +1,78 @@
+// Says why a controller that has ordered all it can hasn't finished, from what it knows itself.
+import ./controller { Controller }
+import ./scenario { host_name }
+
+fn instances(count: Int) -> Text { count.with_noun("instance", "instances") }
+
+// What's wrong, or is still awaited.
+fn causes(controller: Controller) -> List<Text> {
+  var lines = List<Text>(), awaited = 0
+  for host, ledger in controller.ledgers {
+    if not ledger.is_silent {
+      awaited += ledger.count_awaited()
+    } else if not ledger.entries.is_empty() {
+      held = instances(ledger.entries.size)
+      lines.push("{host_name(host)} is silent, with {held} counted but not known to be ready")
+    }
+  }
+
+  if awaited > 0 {
+    lines.push("waiting for hosts to confirm {awaited.with_noun("order", "orders")}")
+  }
+
+  unready = controller.count(:unready_new)
+  if unready > 0 {
+    lines.push("{controller.version} has {instances(unready)} not ready")
+  }
+
+  limits = controller.limits
+  if limits.surge == 0 and limits.unavailable == 0 and controller.count(:ready_old) > 0 {
+    lines.push("surge and unavailable are both 0, which leaves no room for a swap")
+  }
+
+  lines
+}
+
+fn why_no_room(controller: Controller) -> Str {
+  silent = controller.ledgers.count(ledger => ledger.is_silent)
+  if silent == 0 { return "every host is full" }
+  if silent == controller.ledgers.size {
+    "every host is silent"
+  } else {
+    "every host is full or silent"
+  }
+}
+
+// The limits that hold the controller back.
+fn obstacles(controller: Controller) -> List<Text> {
+  var lines = List<Text>()
+  limits = controller.limits
+  missing = limits.desired - controller.count_new()
+  if missing > 0 {
+    blocked = "can't create {missing} more of {controller.version}"
+    if controller.counted() >= limits.ceiling() {
+      lines.push("{blocked}: {controller.counted()} counted, and the ceiling is {limits.ceiling()}")
+    }
+
+    if controller.host_with_room() is none { lines.push("{blocked}: {why_no_room(controller)}") }
+  }
+
+  healthy_old = controller.count(:ready_old)
+  if healthy_old > 0 {
+    blocked = "can't retire {healthy_old.with_noun("old instance", "old instances")}"
+    lines.push(
+      "{blocked}: {controller.known_ready()} known ready, and the floor is {limits.floor()}"
+    )
+  }
+
+  lines
+}
+
+pub fn explain(controller: Controller) -> List<Text> {
+  // A run can be out of time just after a fault that the controller hasn't heard of yet.
+  if controller.is_done() {
+    return ["the controller sees nothing to do, but its reports are behind"]
+  }
+
+  causes(controller) + obstacles(controller)
+}

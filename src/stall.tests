@@ -1,0 +1,73 @@
+import ./simulation
+
+// Plays a scenario with four instances of v1 on two hosts, and returns the final note and reasons.
+fn ending(lines: Str) -> Text {
+  text = "running v1; replicas 4; hosts 2; {lines}".replace("; ", "\n")
+  rows = simulation.run(scenario.parse(text)).rows
+  last = rows[rows.size - 1]
+  (last.notes.last_items(1) + last.reasons).join("\n")
+}
+
+test "a broken version" {
+  expect ending("unavailable 1; version v2 broken; at 1 release v2") == """
+    stalled
+    v2 has 2 instances not ready
+    can't create 2 more of v2: 5 counted, and the ceiling is 5
+    can't retire 3 old instances: 3 known ready, and the floor is 3
+    """
+}
+
+test "limits that leave no room" {
+  expect ending("surge 0; at 1 release v2") == """
+    stalled
+    surge and unavailable are both 0, which leaves no room for a swap
+    can't create 4 more of v2: 4 counted, and the ceiling is 4
+    can't retire 4 old instances: 4 known ready, and the floor is 4
+    """
+}
+
+test "full hosts" {
+  expect ending("capacity 2; at 1 replicas 5") == """
+    stalled
+    can't create 1 more of v1: every host is full
+    """
+}
+
+test "a crashed host, and no room elsewhere" {
+  expect ending("capacity 2; at 1 crash h2") == """
+    stalled
+    h2 is silent, with 2 instances counted but not known to be ready
+    can't create 2 more of v1: every host is full or silent
+    """
+}
+
+test "a network that loses everything" {
+  expect ending("loss 100%; at 20 release v2") == """
+    stalled
+    h1 is silent, with 2 instances counted but not known to be ready
+    h2 is silent, with 2 instances counted but not known to be ready
+    can't create 4 more of v2: every host is silent
+    """
+}
+
+test "instances that fail after they were ready" {
+  expect ending("at 1 fail 3 v1") == "stalled\nv1 has 3 instances not ready"
+}
+
+test "time runs out" {
+  expect ending("delay 9; patience 3; at 1 replicas 3")
+    == "out of time\nwaiting for hosts to confirm 1 order"
+  expect ending("patience 0; at 1 crash h1")
+    == "out of time\nthe controller sees nothing to do, but its reports are behind"
+}
+
+test "a stall ends when its cause does" {
+  expect ending("version v2 broken; at 1 release v2; at 50 rollback") == "done"
+  expect ending("surge 0; at 1 release v2; at 50 unavailable 1") == "done"
+  expect ending("at 1 crash h2; at 50 restart h2") == "done"
+  expect ending("at 1 fail 3 v1; at 50 recover v1") == "done"
+}
+
+test "a slow release isn't a stall" {
+  expect ending("version v2 startup 500; delay 40; at 1 release v2") == "done"
+}
