@@ -1,6 +1,6 @@
 // The rules that the controller follows: which instance to create or retire next. It goes only by
 // its ledgers, and never sees the hosts themselves.
-import ./ledger { Entry, Ledger }
+import ./ledger { Entry, Ledger, ready_on }
 import ./protocol { Report, Version }
 
 // The limit only keeps the arithmetic and the memory in bounds.
@@ -35,6 +35,19 @@ pub type Controller {
   earlier_versions: List<Version> = [],
 }
 
+// The claims' own terms, which are written from the spec and share nothing with the code.
+pub spec fn total_in(ledgers: [Ledger]) -> Int { ledgers.sum(ledger => ledger.entries.size) }
+
+spec fn ready_in(ledgers: [Ledger]) -> Int { ledgers.sum(ledger => ready_on(ledger)) }
+
+spec fn has_no_unready_old(ledgers: [Ledger], version: Str) -> Bool {
+  every ledger in ledgers {
+    every _, entry in ledger.entries {
+      entry.version == version or entry.state is :ready | :retiring
+    }
+  }
+}
+
 pub fn Controller.new(version: Str, limits: Limits, hosts: Size, capacity: Int?) -> Controller {
   Controller { limits, version, capacity, ledgers: List.filled(hosts, Ledger()) }
 }
@@ -58,9 +71,15 @@ pub fn Controller.tick(edit self, timeout: Int) {
 }
 
 // Every instance that may exist, including unconfirmed creations and retirements.
-pub fn Controller.counted(self) -> Int { @ledgers.sum(ledger => ledger.entries.size) }
+pub fn Controller.counted(self) -> Int {
+  claim result == total_in(@ledgers)
+
+  @ledgers.sum(ledger => ledger.entries.size)
+}
 
 pub fn Controller.known_ready(self) -> Int {
+  claim result == ready_in(@ledgers)
+
   @ledgers.sum(ledger => if ledger.is_silent { 0 } else { ledger.count_ready() })
 }
 
@@ -69,10 +88,20 @@ fn Controller.is_in(self, group: Group, ledger: Ledger, entry: Entry) -> Bool {
 }
 
 fn Controller.count_on(self, ledger: Ledger, group: Group) -> Int {
+  claim result >= 0
+  claim (result == 0) == every _, entry in ledger.entries { not @is_in(group, ledger, entry) }
+
   ledger.entries.count((_, entry) => @is_in(group, ledger, entry))
 }
 
 pub fn Controller.count(self, group: Group) -> Int {
+  claim result >= 0
+  claim if result == 0 {
+    every ledger in @ledgers {
+      every _, entry in ledger.entries { not @is_in(group, ledger, entry) }
+    }
+  }
+
   @ledgers.sum(ledger => @count_on(ledger, group))
 }
 
@@ -90,6 +119,11 @@ pub fn Controller.host_with_room(self) -> Size? {
 }
 
 fn Controller.group_to_shrink(self) -> Group? {
+  claim result == :unready_old or has_no_unready_old(@ledgers, @version)
+  claim if result is some(:ready_old | :ready_new) {
+    ready_in(@ledgers) > @limits.desired - @limits.unavailable
+  }
+
   if @count(:unready_old) > 0 { return :unready_old }
 
   can_spare_ready = @known_ready() > @limits.floor()
@@ -105,6 +139,10 @@ fn Controller.group_to_shrink(self) -> Group? {
 
 // Takes the newest member of the group from the host that has the most of them.
 fn Controller.retire_one(edit self, group: Group) -> Version {
+  claim @limits == old @limits and @version == old @version
+  claim total_in(@ledgers) == total_in(old @ledgers)
+  claim ready_in(@ledgers) == ready_in(old @ledgers) - Int(group is :ready_old | :ready_new)
+
   host = @ledgers.find_max_by(ledger => @count_on(ledger, group)) else panic("there are no hosts")
   ledger = @ledgers[host]
   id = ledger.entries.keys().last_where(id => @is_in(group, ledger, ledger.entries[id]))
@@ -115,6 +153,20 @@ fn Controller.retire_one(edit self, group: Group) -> Version {
 
 // Orders one creation or retirement, or returns none if it has to wait.
 pub fn Controller.step(edit self) -> Action? {
+  claim @limits == old @limits and @version == old @version
+
+  // Nothing is created above the ceiling.
+  claim total_in(@ledgers) <= max(total_in(old @ledgers), @limits.desired + @limits.surge)
+
+  // No retirement takes the known ready count below the floor.
+  claim ready_in(@ledgers) >= min(ready_in(old @ledgers), @limits.desired - @limits.unavailable)
+
+  // Until every unready old instance is retired, no healthy one is, and the controller doesn't
+  // wait.
+  claim if ready_in(@ledgers) < ready_in(old @ledgers) or result is none {
+    has_no_unready_old(old @ledgers, @version)
+  }
+
   if @group_to_shrink() is some(group) { return :retire(@retire_one(group)) }
   if @count_new() >= @limits.desired or @counted() >= @limits.ceiling() { return none }
 
@@ -125,6 +177,10 @@ pub fn Controller.step(edit self) -> Action? {
 
 // Orders all that the limits allow for now. That's one wave.
 pub fn Controller.reconcile(edit self) -> List<Action> {
+  claim @limits == old @limits
+  claim total_in(@ledgers) <= max(total_in(old @ledgers), @limits.desired + @limits.surge)
+  claim ready_in(@ledgers) >= min(ready_in(old @ledgers), @limits.desired - @limits.unavailable)
+
   var actions = List<Action>()
   while @step() is some(action) { actions.push(action) }
   actions

@@ -17,16 +17,32 @@ pub type Ledger {
   pub readonly quiet_ticks: Int = 0,     // since the last report that wasn't out of date
   pub readonly is_silent: Bool = false,  // If so, the last report is too old to rely on.
 }
+  claim every id, _ in @entries { id < @next_id }
+
+// The instances that are known to be ready, for claims.
+pub spec fn ready_on(ledger: Ledger) -> Int {
+  if ledger.is_silent {
+    0
+  } else {
+    ledger.entries.values().count(entry => entry.state == :ready)
+  }
+}
 
 pub fn Ledger.new() -> Ledger { Ledger {} }
 
 pub fn Ledger.create(edit self, version: Str) {
+  claim @entries.size == old @entries.size + 1
+  claim ready_on(self) == ready_on(old self)
+
   @entries[@next_id] = Entry { version, state: :unconfirmed }
   @next_id += 1
 }
 
 pub fn Ledger.retire(edit self, id: Int) {
   require @entries.has(id)
+  claim @entries.size == old @entries.size
+  claim ready_on(self)
+    == ready_on(old self) - Int(not @is_silent and (old @entries)[id].state == :ready)
 
   @entries[id].state = :retiring
 }
