@@ -1,6 +1,6 @@
 // The controller and its hosts, joined by the simulated network.
 import random
-import ./controller { Action, Controller, Count, Limits }
+import ./controller { Action, Controller, Count, Limits, total_in }
 import ./host { Behavior, Host }
 import ./ledger { Ledger }
 import ./network { Channel, Conditions }
@@ -37,8 +37,40 @@ pub data Site {
   is_cut: Bool = false,
 }
 
+// The ledger allows for every instance that the host has or could still start, and no message
+// that's on its way can change that.
+spec fn Site.is_covered_by(self, ledger: Ledger) -> Bool {
+  @host.next_id <= ledger.next_id
+    and (every id: Int { ledger.allows_for(id) or not @host.may_have(id) })
+    and (every packet in @orders.packets { packet.message.next_id <= ledger.next_id })
+    and (every packet in @reports.packets { @host.agrees_with(packet.message) })
+}
+
+spec fn are_covered(sites: [Site], ledgers: [Ledger]) -> Bool {
+  sites.size == ledgers.size and every host, site in sites { site.is_covered_by(ledgers[host]) }
+}
+
+spec fn running_on(sites: [Site]) -> Int { sites.sum(site => site.host.instances.size) }
+
+proof fn none_are_uncounted(sites: [Site], ledgers: [Ledger]) {
+  require are_covered(sites, ledgers)
+  claim running_on(sites) <= total_in(ledgers)
+
+  if sites.size > 0 {
+    last = sites.size - 1
+    none_are_uncounted(sites[..last], ledgers[..last])
+    pigeonhole(sites[last].host.instances.keys(), id => id, ledgers[last].entries.keys())
+  }
+}
+
 // Lets one tick pass on the host and its connection, and returns the reports that arrive.
 fn Site.tick(edit self, environment: Environment, edit rng: random.Rng) -> List<Report> {
+  claim every ledger: Ledger {
+    if (old self).is_covered_by(ledger) {
+      @is_covered_by(ledger) and every report in result { @host.agrees_with(report) }
+    }
+  }
+
   @host.tick(environment.behaviors)
   for orders in @orders.tick() { @host.obey(orders) }
 
@@ -51,6 +83,8 @@ fn Site.tick(edit self, environment: Environment, edit rng: random.Rng) -> List<
 }
 
 fn Site.send_orders(edit self, ledger: Ledger, conditions: Conditions, edit rng: random.Rng) {
+  claim if (old self).is_covered_by(ledger) { @is_covered_by(ledger) }
+
   if ledger.is_waiting() and not @is_cut {
     @orders.send(ledger.orders(), conditions.draw_delays(edit rng))
   }
@@ -77,6 +111,7 @@ pub type Cluster {
   pub readonly sites: List<Site>,
   rng: random.Rng,
 }
+  claim are_covered(@sites, @controller.ledgers)
 
 pub fn Cluster.new(
   version: Str,
@@ -85,6 +120,8 @@ pub fn Cluster.new(
   capacity: Int?,
   seed: Int,
 ) -> Cluster {
+  claim total_in(result.controller.ledgers) == 0
+
   Cluster {
     controller: Controller(version, limits, hosts, capacity),
     sites: List.filled(hosts, Site {}),
@@ -94,6 +131,15 @@ pub fn Cluster.new(
 
 // Lets one tick pass everywhere, and returns what the controller ordered.
 pub fn Cluster.tick(edit self, environment: Environment) -> List<Action> {
+  // Whatever the network does, the controller counts every instance that really exists.
+  claim running_on(@sites) <= total_in(@controller.ledgers) by {
+    none_are_uncounted(@sites, @controller.ledgers)
+  }
+
+  // That count never rises above the ceiling, though it may be there after the ceiling is lowered.
+  claim total_in(@controller.ledgers)
+    <= max(total_in(old @controller.ledgers), @controller.limits.desired + @controller.limits.surge)
+
   @controller.tick(environment.timeout)
   for host in 0..@sites.size {
     for report in @sites[host].tick(environment, edit @rng) { @controller.receive(host, report) }
@@ -108,6 +154,8 @@ pub fn Cluster.tick(edit self, environment: Environment) -> List<Action> {
 }
 
 pub fn Cluster.apply(edit self, event: Event) {
+  claim identical(@controller.ledgers, old @controller.ledgers)
+
   match event {
     :release(version) => @controller.release(version)
     :rollback => if not @controller.roll_back() { fail NothingToRollBack {} }
@@ -134,6 +182,3 @@ pub fn Cluster.is_at_rest(self, conditions: Conditions) -> Bool {
 
   true
 }
-
-// The instances that really exist, including those that are starting or stopping.
-pub fn Cluster.running(self) -> Int { @sites.sum(site => site.host.instances.size) }

@@ -166,5 +166,5 @@ test "very late reports cause no extra instances" {
     created += cluster.tick(Environment { ..environment, timeout: 60 }).size
   }
 
-  expect created == 5 and cluster.running() == 5 and cluster.controller.is_done()
+  expect created == 5 and cluster.instances().size == 5 and cluster.controller.is_done()
 }

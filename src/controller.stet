@@ -48,6 +48,11 @@ spec fn has_no_unready_old(ledgers: [Ledger], version: Str) -> Bool {
   }
 }
 
+pub spec fn keep_all_of(ledgers: [Ledger], earlier: [Ledger]) -> Bool {
+  ledgers.size == earlier.size
+    and every host, ledger in ledgers { ledger.keeps_all_of(earlier[host]) }
+}
+
 pub fn Controller.new(version: Str, limits: Limits, hosts: Size, capacity: Int?) -> Controller {
   Controller { limits, version, capacity, ledgers: List.filled(hosts, Ledger()) }
 }
@@ -67,6 +72,9 @@ pub fn Controller.roll_back(edit self) -> Bool {
 pub fn Controller.receive(edit self, host: Size, report: Report) { @ledgers[host].receive(report) }
 
 pub fn Controller.tick(edit self, timeout: Int) {
+  claim keep_all_of(@ledgers, old @ledgers)
+  claim @limits == old @limits and total_in(@ledgers) == total_in(old @ledgers)
+
   for edit ledger in @ledgers { ledger.tick(timeout) }
 }
 
@@ -139,6 +147,7 @@ fn Controller.group_to_shrink(self) -> Group? {
 
 // Takes the newest member of the group from the host that has the most of them.
 fn Controller.retire_one(edit self, group: Group) -> Version {
+  claim keep_all_of(@ledgers, old @ledgers)
   claim @limits == old @limits and @version == old @version
   claim total_in(@ledgers) == total_in(old @ledgers)
   claim ready_in(@ledgers) == ready_in(old @ledgers) - Int(group is :ready_old | :ready_new)
@@ -153,6 +162,7 @@ fn Controller.retire_one(edit self, group: Group) -> Version {
 
 // Orders one creation or retirement, or returns none if it has to wait.
 pub fn Controller.step(edit self) -> Action? {
+  claim keep_all_of(@ledgers, old @ledgers)
   claim @limits == old @limits and @version == old @version
 
   // Nothing is created above the ceiling.
@@ -177,6 +187,7 @@ pub fn Controller.step(edit self) -> Action? {
 
 // Orders all that the limits allow for now. That's one wave.
 pub fn Controller.reconcile(edit self) -> List<Action> {
+  claim keep_all_of(@ledgers, old @ledgers)
   claim @limits == old @limits
   claim total_in(@ledgers) <= max(total_in(old @ledgers), @limits.desired + @limits.surge)
   claim ready_in(@ledgers) >= min(ready_in(old @ledgers), @limits.desired - @limits.unavailable)

@@ -28,11 +28,29 @@ pub type Host {
   pub readonly revision: Int = 0,
   pub readonly is_up: Bool = true,
 }
+  claim @next_id >= 0 and every id, _ in @instances { id < @next_id }
+
+  // An instance that has gone never comes back.
+  claim every method { @follows(old self) }
+
+// Whether the host has this instance now, or could still start it.
+pub spec fn Host.may_have(self, id: Int) -> Bool { id >= @next_id or @instances.has(id) }
+
+pub spec fn Host.follows(self, earlier: Host) -> Bool {
+  every id: Int { earlier.may_have(id) or not @may_have(id) }
+}
+
+// A report may be out of date, but what it shows as gone has to be.
+pub spec fn Host.agrees_with(self, report: Report) -> Bool {
+  every id: Int { not (report.shows_gone(id) and @may_have(id)) }
+}
 
 pub fn Host.new() -> Host { Host {} }
 
 // Orders may come twice or out of turn, so they only speak for the ids below their `next_id`.
 pub fn Host.obey(edit self, orders: Orders) {
+  claim @next_id <= max(old @next_id, orders.next_id)
+
   if not @is_up { return }
 
   for id, edit instance in @instances {
@@ -71,6 +89,8 @@ pub fn Host.tick(edit self, behaviors: Map<Version, Behavior>) {
 }
 
 pub fn Host.report(self) -> Report {
+  claim @agrees_with(result)
+
   var statuses = Map<Int, Status>()
   for id, instance in @instances { statuses[id] = instance.status }
   Report { revision: @revision, next_id: @next_id, statuses }

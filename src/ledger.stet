@@ -28,9 +28,23 @@ pub spec fn ready_on(ledger: Ledger) -> Int {
   }
 }
 
+// Whether this instance is counted now, or will be before it's ordered.
+pub spec fn Ledger.allows_for(self, id: Int) -> Bool { id >= @next_id or @entries.has(id) }
+
+pub spec fn Ledger.keeps_all_of(self, earlier: Ledger) -> Bool {
+  @next_id >= earlier.next_id and every id: Int { @allows_for(id) or not earlier.allows_for(id) }
+}
+
+pub spec fn Ledger.drops_only_gone(self, earlier: Ledger, report: Report) -> Bool {
+  @next_id == earlier.next_id and every id: Int {
+    @allows_for(id) or not earlier.allows_for(id) or report.shows_gone(id)
+  }
+}
+
 pub fn Ledger.new() -> Ledger { Ledger {} }
 
 pub fn Ledger.create(edit self, version: Str) {
+  claim @keeps_all_of(old self)
   claim @entries.size == old @entries.size + 1
   claim ready_on(self) == ready_on(old self)
 
@@ -40,6 +54,7 @@ pub fn Ledger.create(edit self, version: Str) {
 
 pub fn Ledger.retire(edit self, id: Int) {
   require @entries.has(id)
+  claim @keeps_all_of(old self)
   claim @entries.size == old @entries.size
   claim ready_on(self)
     == ready_on(old self) - Int(not @is_silent and (old @entries)[id].state == :ready)
@@ -55,6 +70,9 @@ table state_after(state: State, reported: Status?) -> State {
 }
 
 pub fn Ledger.receive(edit self, report: Report) {
+  claim @drops_only_gone(old self, report)
+  claim @entries.size <= old @entries.size
+
   if report.revision < @revision { return }
   @quiet_ticks = 0
   @is_silent = false
@@ -83,6 +101,12 @@ pub fn Ledger.count_awaited(self) -> Int {
 pub fn Ledger.is_waiting(self) -> Bool { @count_awaited() > 0 }
 
 pub fn Ledger.orders(self) -> Orders {
+  // The orders ask for just the entries that aren't retiring.
+  claim result.next_id == @next_id
+  claim every id: Int {
+    result.wanted.has(id) == (@entries.get(id) is some(entry) and entry.state != :retiring)
+  }
+
   var wanted = Map<Int, Version>()
   for id, entry in @entries {
     if entry.state != :retiring { wanted[id] = entry.version }

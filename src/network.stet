@@ -22,12 +22,23 @@ pub data Packet<T> { message: T, ticks_left: Int }
 // The messages that are on their way from one node to another.
 pub data Channel<T> { packets: List<Packet<T>> = [] }
 
+pub spec fn Channel.holds(self, message: T) -> Bool {
+  any packet in @packets { identical(packet.message, message) }
+}
+
 pub fn Channel.send<T: Copy + Owned>(edit self, message: T, delays: [Int]) {
+  claim every packet in @packets {
+    identical(packet.message, message) or (old self).holds(packet.message)
+  }
+
   for delay in delays { @packets.push(Packet { message, ticks_left: delay }) }
 }
 
 // Lets one tick pass, and returns the messages that arrive.
 pub fn Channel.tick<T: Copy>(edit self) -> List<T> {
+  claim every message in result { (old self).holds(message) }
+  claim every packet in @packets { (old self).holds(packet.message) }
+
   for edit packet in @packets { packet.ticks_left -= 1 }
   arrived = @packets.filter(packet => packet.ticks_left <= 0).map(packet => packet.message)
   @packets.retain(packet => packet.ticks_left > 0)
