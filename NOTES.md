@@ -22,3 +22,22 @@ may be unavailable, or 0.
    with exactly the count and version that I last asked for.
 6. If a release stops short, I'm told why.
 7. The same scenario and seed always print the same thing.
+
+## Other rules
+- Every version but the one that's wanted now is old. The controller retires unready old instances,
+  then healthy old ones, then any surplus of the wanted version, unready first.
+- An unconfirmed or starting instance is unready. A retirement is never taken back, even by a rollback.
+- An unready instance of the wanted version isn't replaced. It stalls the release, and nothing rolls
+  back by itself.
+- A silent host's instances aren't known to be ready, and only its unready old ones are retired. Those
+  of the wanted version are replaced elsewhere, as far as the ceiling allows.
+- A run isn't done while a silent host has instances counted, even if they've all been replaced.
+- A new instance goes to the host with the fewest. Instances are never moved just to even them out.
+- Surge and unavailable may both be 0. A release then stalls, and says so.
+- Releasing the version that's already wanted does nothing. A rollback with no release to undo is bad
+  input.
+- The simulator calls a stall when only another event could change anything, so a slow release isn't
+  one. The reasons come from what the controller knows. A run goes on after a stall if events remain.
+- If the first version is broken or doesn't fit, the run starts stalled.
+- Events in the same tick happen in the order that they're written, before anything else in that tick.
+- A cut loses the messages that are on their way. The controller itself never crashes.
