@@ -1,6 +1,10 @@
 # Notes
 
 ## Open questions
+- **May a host's timeout grow?** With a fixed one, a large fleet on a lossy network always has some
+  silent hosts, and a release never finishes, which breaks rule 5. So each time a host comes back
+  from silence, it's given twice as long, for the rest of the run. The price is that its next cut or
+  crash is noticed later, and until then its instances still count as known to be ready.
 - **Should unready old instances be kept in case they recover?** The spec's only restraint on a
   retirement is the floor, so they're all retired at once. If every old instance is briefly unready
   during a release of a broken version, nothing is left to recover.
@@ -36,8 +40,9 @@ may be unavailable, or 0.
 - Surge and unavailable may both be 0. A release then stalls, and says so.
 - Releasing the version that's already wanted does nothing. A rollback with no release to undo is bad
   input.
-- The simulator calls a stall when only another event could change anything, so a slow release isn't
-  one. The reasons come from what the controller knows. A run goes on after a stall if events remain.
+- The simulator calls a stall when only another event, or a host going silent by bad luck, could
+  change anything, so a slow release isn't one. The reasons come from what the controller knows. A
+  run goes on after a stall if events remain.
 - If the first version is broken or doesn't fit, the run starts stalled.
 - Events in the same tick happen in the order that they're written, before anything else in that tick.
 - A cut loses the messages that are on their way. The controller itself never crashes.

@@ -3,13 +3,19 @@
 import ./protocol { Status }
 import ./stall
 
-const hosts = 3
 const versions: List<Text> = ["quick", "slow", "broken"]
 
 type Faults = no_faults | cuts | all
 
+// In a flaky fleet, the timeout is so short for the loss that hosts keep going silent.
+table Fleet | hosts: Size | most_replicas: Int | least_loss: Int | timeouts: (Int, Int) {
+  small     | 3           | 8                  | 0               | (3, 20)
+  flaky     | 12          | 16                 | 40              | (0, 3)
+}
+
 // A cluster, and what the checks remember of its past.
 type Trial {
+  fleet: Fleet,
   cluster: Cluster,
   environment: Environment,
   rng: random.Rng,
@@ -18,11 +24,11 @@ type Trial {
   gone: Set<(Int, Int)> = Set(),
 }
 
-fn Trial.new(seed: Int) -> Trial {
+fn Trial.new(seed: Int, fleet: Fleet) -> Trial {
   var rng = random.new(seed)
   conditions = Conditions {
     max_delay: rng.between(1, 12),
-    loss: 20 * rng.below(3),
+    loss: fleet.least_loss + 20 * rng.below(3),
     repeats: 30 * rng.below(2),
   }
 
@@ -32,18 +38,21 @@ fn Trial.new(seed: Int) -> Trial {
     ("broken", Behavior { is_broken: true }),
   ])
 
-  limits = Limits { desired: rng.below(9), surge: rng.below(4), unavailable: rng.below(4) }
+  desired = rng.between(0, fleet.most_replicas)
+  limits = Limits { desired, surge: rng.below(4), unavailable: rng.below(4) }
   capacity: Int? = if rng.chance(0.5) { 3 } else { none }
+  timeout = rng.between(fleet.timeouts.0, fleet.timeouts.1)
   Trial {
-    cluster: Cluster("quick", limits, hosts, capacity, seed),
-    environment: Environment { conditions, behaviors, timeout: rng.between(3, 20) },
+    fleet,
+    cluster: Cluster("quick", limits, fleet.hosts, capacity, seed),
+    environment: Environment { conditions, behaviors, timeout },
     rng,
   }
 }
 
 fn Trial.random_event(edit self, faults: Faults) -> Event {
   version = versions[@rng.below(versions.size)]
-  host = @rng.below(hosts)
+  host = @rng.below(@fleet.hosts)
   kinds = match faults {
     :no_faults => 6
     :cuts => 8
@@ -53,7 +62,7 @@ fn Trial.random_event(edit self, faults: Faults) -> Event {
   match @rng.below(kinds) {
     0 | 1 => :release(version)
     2 => :rollback
-    3 => :replicas(@rng.below(9))
+    3 => :replicas(@rng.between(0, @fleet.most_replicas))
     4 => :surge(@rng.below(4))
     5 => :unavailable(@rng.below(4))
     6 => :cut(host)
@@ -113,9 +122,7 @@ fn Trial.stir(edit self, faults: Faults) {
   }
 }
 
-// A short timeout on a lossy network keeps taking hosts for silent, so this uses a long one.
 fn Trial.settle(edit self, faults: Faults) {
-  @environment.timeout = 40
   for _ in 0..2000 {
     @checked_tick(none, faults)
     if @cluster.is_at_rest(@environment.conditions) { return }
@@ -127,10 +134,12 @@ fn Trial.settle(edit self, faults: Faults) {
 test "whatever came before, the last release finishes once the faults are mended" (
   seed: u32,
   faults: Faults,
+  fleet: Fleet,
 ) {
-  var trial = Trial(seed)
+  set_time_limit(120s)
+  var trial = Trial(seed, fleet)
   trial.stir(faults)
-  for host in 0..hosts {
+  for host in 0..fleet.hosts {
     trial.checked_tick(:heal(host), faults)
     trial.checked_tick(:restart(host), faults)
   }
@@ -147,8 +156,11 @@ test "whatever came before, the last release finishes once the faults are mended
 }
 
 test "a cluster that's at rest stays as it is, even with faults unmended" (seed: u32) {
-  var trial = Trial(seed)
+  var trial = Trial(seed, :small)
   trial.stir(:all)
+
+  // A long enough run of lost reports can always wake a cluster, so this makes one too unlikely.
+  trial.environment.timeout = 40
   trial.settle(:all)
   instances = trial.cluster.instances()
   counted = trial.cluster.controller.counted()

@@ -16,6 +16,8 @@ pub type Ledger {
   pub readonly revision: Int = 0,        // of the newest report
   pub readonly quiet_ticks: Int = 0,     // since the last report that wasn't out of date
   pub readonly is_silent: Bool = false,  // If so, the last report is too old to rely on.
+  was_silent: Bool = false,              // when this tick began
+  leeway: Int = 1,                       // how many times the usual wait this host is given
 }
   claim every id, _ in @entries { id < @next_id }
 
@@ -69,13 +71,21 @@ table state_after(state: State, reported: Status?) -> State {
   _         | _            => :unready
 }
 
+// A host that comes back is given twice as long the next time. With a fixed timeout, a large fleet
+// on a lossy network always has some silent hosts, and their instances are replaced without end.
+fn Ledger.note_contact(edit self) {
+  if @was_silent { @leeway *= 2 }
+  @quiet_ticks = 0
+  @is_silent = false
+  @was_silent = false
+}
+
 pub fn Ledger.receive(edit self, report: Report) {
   claim @drops_only_gone(old self, report)
   claim @entries.size <= old @entries.size
 
   if report.revision < @revision { return }
-  @quiet_ticks = 0
-  @is_silent = false
+  @note_contact()
   if report.revision == @revision { return }
 
   @revision = report.revision
@@ -85,10 +95,11 @@ pub fn Ledger.receive(edit self, report: Report) {
   }
 }
 
-// Lets one tick pass. The host counts as silent after more than `timeout` ticks with no report.
+// Lets one tick pass. A host first counts as silent after more than `timeout` ticks with no report.
 pub fn Ledger.tick(edit self, timeout: Int) {
   @quiet_ticks += 1
-  @is_silent = @quiet_ticks > timeout
+  @was_silent = @is_silent
+  @is_silent = @quiet_ticks >= (timeout + 1) * @leeway
 }
 
 pub fn Ledger.count_ready(self) -> Int { @entries.count((_, entry) => entry.state == :ready) }

@@ -55,3 +55,40 @@ test "a host is silent after the timeout, until it repeats its report" {
   ledger.receive(report(0, 0, []))
   expect not ledger.is_silent
 }
+
+// Lets ticks pass until the host counts as silent, and returns how many that took.
+fn Ledger.wait_for_silence(edit self, timeout: Int) -> Int {
+  var ticks = 0
+  while not @is_silent {
+    @tick(timeout)
+    ticks += 1
+  }
+
+  ticks
+}
+
+test "each time a host comes back, it takes twice as long to go silent, however long it was away" {
+  ticks_away = each(1, 500)
+  var ledger = Ledger()
+  for expected in [3, 6, 12] {
+    expect ledger.wait_for_silence(2) == expected
+    for _ in 0..ticks_away { ledger.tick(2) }
+    for _ in 0..2 { ledger.receive(report(0, 0, [])) }
+  }
+}
+
+test "a report that comes just in time doesn't lengthen the wait" {
+  timeout = each(0, 2)
+  var ledger = Ledger()
+  _ = ledger.wait_for_silence(timeout)
+  ledger.receive(report(0, 0, []))  // This is in the same tick, so nothing saw the silence.
+  expect ledger.wait_for_silence(timeout) == timeout + 1
+}
+
+test "a report that was overtaken doesn't end a silence" {
+  var ledger = Ledger()
+  ledger.receive(report(3, 0, []))
+  _ = ledger.wait_for_silence(2)
+  ledger.receive(report(2, 0, []))
+  expect ledger.is_silent
+}
