@@ -1,6 +1,7 @@
 // Random releases, resizes and faults on a bad network. The rules are checked on the hosts' real
 // instances after every tick, with counts and limits that are worked out here.
 import ./protocol { Status }
+import ./reasons
 import ./stall
 
 const versions: List<Text> = ["quick", "slow", "broken"]
@@ -8,9 +9,11 @@ const versions: List<Text> = ["quick", "slow", "broken"]
 type Faults = no_faults | cuts | all
 
 // In a flaky fleet, the timeout is so short for the loss that hosts keep going silent.
-table Fleet | hosts: Size | most_replicas: Int | least_loss: Int | timeouts: (Int, Int) {
-  small     | 3           | 8                  | 0               | (3, 20)
-  flaky     | 12          | 16                 | 40              | (0, 3)
+table Fleet | hosts: Size | capacity: Int | most_replicas: Int | least_loss: Int
+    | timeouts: (Int, Int) {
+  small   | 3  | 3 | 8  | 0  | (3, 20)
+  cramped | 2  | 2 | 6  | 0  | (3, 20)
+  flaky   | 12 | 3 | 16 | 40 | (0, 3)
 }
 
 // A cluster, and what the checks remember of its past.
@@ -40,7 +43,7 @@ fn Trial.new(seed: Int, fleet: Fleet) -> Trial {
 
   desired = rng.between(0, fleet.most_replicas)
   limits = Limits { desired, surge: rng.below(4), unavailable: rng.below(4) }
-  capacity: Int? = if rng.chance(0.5) { 3 } else { none }
+  capacity: Int? = if rng.chance(0.5) { fleet.capacity } else { none }
   timeout = rng.between(fleet.timeouts.0, fleet.timeouts.1)
   Trial {
     fleet,
@@ -48,6 +51,11 @@ fn Trial.new(seed: Int, fleet: Fleet) -> Trial {
     environment: Environment { conditions, behaviors, timeout },
     rng,
   }
+}
+
+// How many instances fit on all the hosts.
+fn Trial.room(self) -> Int {
+  if @cluster.controller.capacity is some(most) { most * @fleet.hosts } else { Int.max_value() }
 }
 
 fn Trial.random_event(edit self, faults: Faults) -> Event {
@@ -111,7 +119,8 @@ fn Trial.checked_tick(edit self, event: Event?, faults: Faults) {
 
   @gone.extend(before.keys().filter(key => not after.has(key)))
   expect not after.keys().any(key => @gone.has(key))
-  expect not stall.explain(controller).is_empty()
+  explanation = stall.explain(controller)
+  expect not explanation.is_empty() and explanation == reasons.as_known(controller)
   expect actions.all(action => action is :retire(_) or action == :create(controller.version))
 }
 
@@ -144,8 +153,17 @@ test "whatever came before, the last release finishes once the faults are mended
     trial.checked_tick(:restart(host), faults)
   }
 
+  if trial.cluster.controller.limits.desired > trial.room() {
+    trial.checked_tick(:replicas(trial.room()), faults)
+  }
+
   limits = trial.cluster.controller.limits
-  if limits.surge + limits.unavailable == 0 { trial.checked_tick(:surge(1), faults) }
+  if limits.unavailable == 0 and limits.desired == trial.room() {
+    trial.checked_tick(:unavailable(1), faults)
+  } else if limits.surge + limits.unavailable == 0 {
+    trial.checked_tick(:surge(1), faults)
+  }
+
   version = versions[trial.rng.below(2)]
   trial.checked_tick(:release(version), faults)
   trial.checked_tick(:recover(version), faults)
@@ -168,6 +186,49 @@ test "a cluster that's at rest stays as it is, even with faults unmended" (seed:
     expect trial.cluster.tick(trial.environment).is_empty()
     expect trial.cluster.instances() == instances and trial.cluster.controller.counted() == counted
   }
+}
+
+// What a user would do about one reason. The ceiling and the floor are only where a stall shows,
+// so there's nothing to do about those.
+fn Trial.remedies(self, reason: Str) -> List<Event> {
+  for host in 0..@fleet.hosts {
+    if reason.starts_with("h{host + 1} is silent") { return [:heal(host), :restart(host)] }
+  }
+
+  if reason.ends_with("silent") {
+    return List
+      .filled_by(@fleet.hosts, host => host)
+      .flat_map(host => [Event.heal(host), :restart(host)])
+  }
+
+  if reason.ends_with("not ready") { return [:release("quick"), :recover("quick")] }
+  if reason.starts_with("surge and unavailable") { return [:surge(1)] }
+  if reason.ends_with("every host is full") { return [:replicas(@room() - 1)] }
+  []
+}
+
+test "a stall's reasons are true of the real hosts, and mending just those ends it" (
+  seed: u32,
+  fleet: Fleet,
+) {
+  set_time_limit(120s)
+  var trial = Trial(seed, fleet)
+  trial.stir(:all)
+  trial.settle(:all)
+
+  // Mending one cause can bring the next to light.
+  for _ in 0..8 {
+    if trial.cluster.controller.is_done() { break }
+    explanation = stall.explain(trial.cluster.controller)
+    expect explanation == reasons.in_fact(trial.cluster)
+    for event in explanation.flat_map(reason => trial.remedies(reason)) {
+      trial.checked_tick(event, :all)
+    }
+
+    trial.settle(:all)
+  }
+
+  expect trial.cluster.controller.is_done()
 }
 
 test "very late reports cause no extra instances" {

@@ -26,6 +26,15 @@ test "limits that leave no room" {
     """
 }
 
+test "no surge isn't blamed when some may be unavailable" {
+  expect ending("surge 0; unavailable 1; version v2 broken; at 1 release v2") == """
+    stalled
+    v2 has 1 instance not ready
+    can't create 3 more of v2: 4 counted, and the ceiling is 4
+    can't retire 3 old instances: 3 known ready, and the floor is 3
+    """
+}
+
 test "full hosts" {
   expect ending("capacity 2; at 1 replicas 5") == """
     stalled
