@@ -1,0 +1,281 @@
+// Random scenarios go all the way from text to the printed table, which is compared with a replay.
+// The replay drives a cluster by hand, and works out each row for itself.
+import random
+import ./cluster { Event }
+import ./controller { Limits }
+import ./host { Behavior }
+import ./reasons
+import ./scenario
+import ./timeline
+
+const names: List<Text> = ["v1", "v2", "v3"]
+
+data Cue { tick: Int, event: Event, words: Text }
+
+// A scenario as it's meant, before it's written down.
+data Plan {
+  limits: Limits,
+  hosts: Size,
+  capacity: Int,
+  environment: Environment,
+  patience: Int,
+  seed: Int,
+  cues: List<Cue>,
+}
+
+fn draw_cue(edit rng: random.Rng, tick: Int, hosts: Size) -> Cue {
+  version = names[rng.below(names.size)]
+  host = rng.below(hosts)
+  count = rng.below(4)
+  (event, words) = match rng.below(13) {
+    0..=2 => (Event.release(version), "release {version}")
+    3 => (Event.rollback, "rollback")
+    4 => (Event.replicas(2 * count), "replicas {2 * count}")
+    5 => (Event.surge(count), "surge {count}")
+    6 => (Event.unavailable(count), "unavailable {count}")
+    7 => (Event.cut(host), "cut h{host + 1}")
+    8 => (Event.heal(host), "heal h{host + 1}")
+    9 => (Event.crash(host), "crash h{host + 1}")
+    10 => (Event.restart(host), "restart h{host + 1}")
+    11 => (Event.sicken(count, "v1"), "fail {count} v1")
+    else => (Event.recover("v1"), "recover v1")
+  }
+
+  Cue { tick, event, words }
+}
+
+// The versions that a rollback would go back through, ending with the one that's wanted.
+fn standing_releases(cues: [Cue]) -> List<Text> {
+  var standing: List<Text> = ["v1"]
+  for cue in cues {
+    if cue.event is :release(version) and standing.last() != version { standing.push(version) }
+    if cue.event == :rollback { _ = standing.pop() }
+  }
+
+  standing
+}
+
+fn Plan.new(seed: Int) -> Plan {
+  var rng = random.new(seed), cues = List<Cue>(), tick = 0
+  hosts = rng.between(1, 3)
+  for _ in 0..rng.below(9) {
+    tick += [0, 1, 5, 40][rng.below(4)]  // Some events tie, some overlap and some find it at rest.
+    cue = draw_cue(edit rng, tick, hosts)
+    if cue.event != :rollback or standing_releases(cues).size > 1 { cues.push(cue) }
+  }
+
+  var behaviors = Map<Text, Behavior>()
+  for version in versions_in(cues) {
+    behaviors[version] = Behavior {
+      startup: rng.between(1, 5),
+      drain: rng.between(1, 3),
+      is_broken: rng.chance(0.3),
+    }
+  }
+
+  conditions = Conditions {
+    max_delay: rng.between(1, 4),
+    loss: 30 * rng.below(2),
+    repeats: 30 * rng.below(2),
+  }
+
+  Plan {
+    limits: Limits { desired: rng.below(6), surge: rng.below(3), unavailable: rng.below(3) },
+    hosts,
+    capacity: rng.between(2, 9),
+    environment: Environment { conditions, behaviors, timeout: rng.below(12) },
+    patience: [0, 4, 500, 500][rng.below(4)],
+    seed,
+    cues,
+  }
+}
+
+fn versions_in(cues: [Cue]) -> List<Text> {
+  var versions: List<Text> = ["v1"]
+  for cue in cues {
+    if cue.event is :release(version) { versions.push_unique(version) }
+  }
+
+  versions
+}
+
+fn Plan.written(self) -> Text {
+  Environment { conditions, behaviors, timeout } = @environment
+  var text = """
+    running v1
+    replicas {@limits.desired}
+    surge {@limits.surge}
+    unavailable {@limits.unavailable}
+    hosts {@hosts}
+    capacity {@capacity}
+    delay 1..{conditions.max_delay}
+    loss {conditions.loss}%
+    repeats {conditions.repeats}%
+    timeout {timeout}
+    patience {@patience}
+    seed {@seed}
+    """
+
+  for version, behavior in behaviors {
+    text.add("\nversion {version} startup {behavior.startup} drain {behavior.drain}")
+    if behavior.is_broken { text.add(" broken") }
+  }
+
+  for cue in @cues { text.add("\nat {cue.tick} {cue.words}") }
+  text
+}
+
+// The columns between the tick and the notes, once the first `played` cues have happened.
+fn Plan.columns(self, cluster: Cluster, played: Size) -> Text {
+  var limits = @limits
+  for cue in @cues[..played] {
+    if cue.event is :replicas(count) { limits.desired = count }
+    if cue.event is :surge(count) { limits.surge = count }
+    if cue.event is :unavailable(count) { limits.unavailable = count }
+  }
+
+  real = cluster.sites.flat_map(site => site.host.instances.values())
+  ready = real.filter(instance => instance.status == :ready)
+  tallies = versions_in(@cues).map(version => {
+    all = real.count(instance => instance.version == version)
+    if all == 0 {
+      "."
+    } else {
+      "{ready.count(instance => instance.version == version)}/{all}"
+    }
+  })
+
+  ledgers = cluster.controller.ledgers
+  heard = ledgers.filter(ledger => not ledger.is_silent).flat_map(ledger => ledger.entries.values())
+  known = heard.count(entry => entry.state == :ready)
+  counted = ledgers.sum(ledger => ledger.entries.size)
+  floor = max(limits.desired - limits.unavailable, 0)
+  ceiling = limits.desired + limits.surge
+  "{tallies.join(" ")} {ready.size} {known} {floor} {real.size} {counted} {ceiling}"
+}
+
+// Notes on the hosts that went silent or came back, and on the orders that were given.
+fn news(before: Controller, after: Controller, actions: [Action]) -> List<Text> {
+  var notes = List<Text>()
+  for host, ledger in after.ledgers {
+    was_silent = before.ledgers[host].is_silent
+    if ledger.is_silent and not was_silent { notes.push("h{host + 1} is silent") }
+    if was_silent and not ledger.is_silent { notes.push("h{host + 1} is back") }
+  }
+
+  for action in actions {
+    times = actions.count(other => other == action)
+    if action is :create(version) { notes.push_unique("create {times} {version}") }
+    if action is :retire(version) { notes.push_unique("retire {times} {version}") }
+  }
+
+  notes
+}
+
+// Whether a cluster at rest is done is judged here by the real hosts.
+fn verdict_at_rest(cluster: Cluster, wanted: Str) -> Text {
+  answering = cluster.sites.filter(site => site.host.is_up and not site.is_cut)
+  real = answering.flat_map(site => site.host.instances.values())
+  is_done = cluster.controller.counted() == real.size == cluster.controller.limits.desired
+    and real.all(instance => instance.version == wanted and instance.status == :ready)
+  if is_done { "done" } else { "stalled" }
+}
+
+fn row_lines(cells: Str, take notes: List<Text>, verdict: Text?, cluster: Cluster) -> List<Text> {
+  if verdict is some(word) { notes.push(word) }
+  var lines: List<Text> = ["{cells} {notes.join(", ")}".trim()]
+  if verdict == "stalled" {
+    lines.append(reasons.in_fact(cluster).map(reason => "- {reason}"))
+  }
+
+  if verdict == "out of time" {
+    lines.append(reasons.as_known(cluster.controller).map(reason => "- {reason}"))
+  }
+
+  lines
+}
+
+// Returns the lines below the heading, and the last verdict.
+fn Plan.replay(self) -> (List<Text>, Text) {
+  var cluster = Cluster("v1", @limits, @hosts, @capacity, @seed)
+  loop {
+    _ = cluster.tick(Environment { behaviors: @environment.behaviors })
+    if cluster.is_at_rest(Conditions {}) { break }
+  }
+
+  var last_columns = @columns(cluster, 0), last_verdict: Text? = verdict_at_rest(cluster, "v1")
+  var lines = row_lines("start {last_columns}", [], last_verdict, cluster), played = 0
+  last_tick = (@cues.last()?.tick else 0) + @patience
+  for tick in 0..=last_tick {
+    var notes = List<Text>()
+    for cue in @cues.filter(cue => cue.tick == tick) {
+      cluster.apply(cue.event)
+      played += 1
+      notes.push(if cue.event == :rollback { "rollback to {@wanted(played)}" } else { cue.words })
+    }
+
+    before = cluster.controller
+    actions = cluster.tick(@environment)
+    notes.append(news(before, cluster.controller, actions))
+
+    var verdict: Text? = if tick == last_tick { "out of time" } else { none }
+    if cluster.is_at_rest(@environment.conditions) {
+      verdict = verdict_at_rest(cluster, @wanted(played))
+    }
+
+    columns = @columns(cluster, played)
+    is_verdict_news = verdict is not none and verdict != last_verdict
+    if is_verdict_news or columns != last_columns or not notes.is_empty() {
+      lines.append(row_lines("{tick} {columns}", notes, verdict, cluster))
+      last_columns = columns
+      last_verdict = verdict
+    }
+
+    if played == @cues.size and verdict is some(final) { return (lines, final) }
+  }
+
+  panic("the last tick always has a verdict")
+}
+
+fn Plan.wanted(self, played: Size) -> Text {
+  standing_releases(@cues[..played]).last() else panic("v1 is never rolled back")
+}
+
+// Returns the table's lines, with one space between columns, and how the run ended.
+fn printed(text: Str) -> (List<Text>, Text) {
+  parsed = scenario.parse(text)
+  Run { rows, outcome } = run(parsed)
+  output = timeline.format(parsed.versions, rows)
+  (output.lines().map(line => line.words().list().join(" ")), outcome.note)
+}
+
+test "every printed row, verdict and reason is what a replay finds" (seed: u32) {
+  plan = Plan(seed)
+  (lines, outcome) = printed(plan.written())
+  heading = "tick {versions_in(plan.cues).join(" ")} ready known floor total counted ceiling"
+  (expected_lines, expected_outcome) = plan.replay()
+  expect lines[0] == heading
+  expect lines[1..] == expected_lines
+  expect outcome == expected_outcome
+
+  // However a run stops short, the last thing that it prints is a reason.
+  expect lines[lines.size - 1].starts_with("- ") == (outcome != "done")
+}
+
+test "a second stall is reported, with its own reasons" {
+  (lines, _) = printed("""
+    running v1
+    replicas 2
+    version v2 broken
+    version v3 broken
+    at 1 release v2
+    at 20 release v3
+    """)
+
+  expect lines.count(line => line.ends_with("stalled")) == 2
+  expect lines.last_items(3).join("\n") == """
+    - v3 has 1 instance not ready
+    - can't create 1 more of v3: 3 counted, and the ceiling is 3
+    - can't retire 2 old instances: 2 known ready, and the floor is 2
+    """
+}
