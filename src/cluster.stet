@@ -50,6 +50,10 @@ spec fn are_covered(sites: [Site], ledgers: [Ledger]) -> Bool {
   sites.size == ledgers.size and every host, site in sites { site.is_covered_by(ledgers[host]) }
 }
 
+spec fn Site.respects_cut(self) -> Bool {
+  not @is_cut or (@orders.packets.is_empty() and @reports.packets.is_empty())
+}
+
 spec fn running_on(sites: [Site]) -> Int { sites.sum(site => site.host.instances.size) }
 
 proof fn none_are_uncounted(sites: [Site], ledgers: [Ledger]) {
@@ -71,6 +75,8 @@ fn Site.tick(edit self, environment: Environment, edit rng: random.Rng) -> List<
     }
   }
 
+  claim if (old self).respects_cut() { @respects_cut() }
+
   @host.tick(environment.behaviors)
   for orders in @orders.tick() { @host.obey(orders) }
 
@@ -84,6 +90,7 @@ fn Site.tick(edit self, environment: Environment, edit rng: random.Rng) -> List<
 
 fn Site.send_orders(edit self, ledger: Ledger, conditions: Conditions, edit rng: random.Rng) {
   claim if (old self).is_covered_by(ledger) { @is_covered_by(ledger) }
+  claim if (old self).respects_cut() { @respects_cut() }
 
   if ledger.is_waiting() and not @is_cut {
     @orders.send(ledger.orders(), conditions.draw_delays(edit rng))
@@ -112,6 +119,9 @@ pub type Cluster {
   rng: random.Rng,
 }
   claim are_covered(@sites, @controller.ledgers)
+
+  // No message is ever on its way to or from a host that's cut off.
+  claim every site in @sites { site.respects_cut() }
 
 pub fn Cluster.new(
   version: Str,

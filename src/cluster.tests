@@ -241,3 +241,27 @@ test "very late reports cause no extra instances" {
 
   expect created == 5 and cluster.instances().size == 5 and cluster.controller.is_done()
 }
+
+// Starts one instance, with messages that take 5 ticks. Cuts its host off and heals it at once, and
+// counts the ticks from then until the condition holds.
+fn ticks_after_cut(cut_at: Int, has_arrived: fn(Cluster) -> Bool) -> Int {
+  environment = Environment { conditions: Conditions { min_delay: 5, max_delay: 5 }, timeout: 60 }
+  var cluster = Cluster("v1", Limits { desired: 1, surge: 0, unavailable: 0 }, 1, none, 1)
+  for _ in 0..cut_at { _ = cluster.tick(environment) }
+  cluster.apply(:cut(0))
+  cluster.apply(:heal(0))
+
+  var ticks = 0
+  while not has_arrived(cluster) {
+    _ = cluster.tick(environment)
+    ticks += 1
+  }
+
+  ticks
+}
+
+test "a cut loses the messages on their way in both directions, even if it's healed at once" {
+  // Each message was due in 2 ticks. The next one is sent in 1, and takes 5 more.
+  expect ticks_after_cut(4, cluster => cluster.instances().size == 1) == 6
+  expect ticks_after_cut(12, cluster => cluster.controller.known_ready() == 1) == 6
+}

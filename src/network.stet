@@ -38,6 +38,7 @@ pub fn Channel.send<T: Copy + Owned>(edit self, message: T, delays: [Int]) {
 pub fn Channel.tick<T: Copy>(edit self) -> List<T> {
   claim every message in result { (old self).holds(message) }
   claim every packet in @packets { (old self).holds(packet.message) }
+  claim @packets.size <= old @packets.size
 
   for edit packet in @packets { packet.ticks_left -= 1 }
   arrived = @packets.filter(packet => packet.ticks_left <= 0).map(packet => packet.message)
