@@ -50,6 +50,19 @@ spec fn are_covered(sites: [Site], ledgers: [Ledger]) -> Bool {
   sites.size == ledgers.size and every host, site in sites { site.is_covered_by(ledgers[host]) }
 }
 
+// Every order to stop that's on its way is for an instance that the controller has retired.
+spec fn Site.spares_wanted(self, ledger: Ledger) -> Bool {
+  every packet in @orders.packets {
+    every id: Int { not (packet.message.stops(id) and ledger.wants(id)) }
+  }
+}
+
+spec fn Site.stopped_only_retired(self, earlier: Site, ledger: Ledger) -> Bool {
+  every id: Int {
+    @host.runs(id) or not (earlier.host.runs(id) and ledger.wants(id))
+  }
+}
+
 spec fn Site.respects_cut(self) -> Bool {
   not @is_cut or (@orders.packets.is_empty() and @reports.packets.is_empty())
 }
@@ -75,6 +88,12 @@ fn Site.tick(edit self, environment: Environment, edit rng: random.Rng) -> List<
     }
   }
 
+  claim every ledger: Ledger {
+    if (old self).spares_wanted(ledger) {
+      @spares_wanted(ledger) and @stopped_only_retired(old self, ledger)
+    }
+  }
+
   claim if (old self).respects_cut() { @respects_cut() }
 
   @host.tick(environment.behaviors)
@@ -90,6 +109,7 @@ fn Site.tick(edit self, environment: Environment, edit rng: random.Rng) -> List<
 
 fn Site.send_orders(edit self, ledger: Ledger, conditions: Conditions, edit rng: random.Rng) {
   claim if (old self).is_covered_by(ledger) { @is_covered_by(ledger) }
+  claim if (old self).spares_wanted(ledger) { @spares_wanted(ledger) }
   claim if (old self).respects_cut() { @respects_cut() }
 
   if ledger.is_waiting() and not @is_cut {
@@ -119,6 +139,7 @@ pub type Cluster {
   rng: random.Rng,
 }
   claim are_covered(@sites, @controller.ledgers)
+  claim every host, site in @sites { site.spares_wanted(@controller.ledgers[host]) }
 
   // No message is ever on its way to or from a host that's cut off.
   claim every site in @sites { site.respects_cut() }
@@ -149,6 +170,11 @@ pub fn Cluster.tick(edit self, environment: Environment) -> List<Action> {
   // That count never rises above the ceiling, though it may be there after the ceiling is lowered.
   claim total_in(@controller.ledgers)
     <= max(total_in(old @controller.ledgers), @controller.limits.desired + @controller.limits.surge)
+
+  // An instance is only stopped if the controller had retired it.
+  claim @sites.size == old @sites.size and every host, site in @sites {
+    site.stopped_only_retired((old @sites)[host], (old @controller.ledgers)[host])
+  }
 
   @controller.tick(environment.timeout)
   for host in 0..@sites.size {

@@ -49,8 +49,9 @@ spec fn has_no_unready_old(ledgers: [Ledger], version: Str) -> Bool {
 }
 
 pub spec fn keep_all_of(ledgers: [Ledger], earlier: [Ledger]) -> Bool {
-  ledgers.size == earlier.size
-    and every host, ledger in ledgers { ledger.keeps_all_of(earlier[host]) }
+  ledgers.size == earlier.size and every host, ledger in ledgers {
+    ledger.keeps_all_of(earlier[host]) and ledger.follows(earlier[host])
+  }
 }
 
 pub fn Controller.new(version: Str, limits: Limits, hosts: Size, capacity: Int?) -> Controller {

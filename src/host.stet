@@ -40,6 +40,13 @@ pub spec fn Host.follows(self, earlier: Host) -> Bool {
   every id: Int { earlier.may_have(id) or not @may_have(id) }
 }
 
+pub spec fn Host.status_of(self, id: Int) -> Status? { @instances.get(id)?.status }
+
+// Whether the host has this instance, and hasn't begun to stop it.
+pub spec fn Host.runs(self, id: Int) -> Bool {
+  @instances.get(id) is some(instance) and instance.status != :stopping
+}
+
 // A report may be out of date, but what it shows as gone has to be.
 pub spec fn Host.agrees_with(self, report: Report) -> Bool {
   every id: Int { not (report.shows_gone(id) and @may_have(id)) }
@@ -51,9 +58,32 @@ pub fn Host.new() -> Host { Host {} }
 pub fn Host.obey(edit self, orders: Orders) {
   claim @next_id <= max(old @next_id, orders.next_id)
 
+  // It stops just what it's told to, and leaves every other instance as it is.
+  claim every id, instance in old @instances {
+    if @is_up and orders.stops(id) {
+      @status_of(id) == :stopping
+    } else {
+      @instances.get(id) == instance
+    }
+  }
+
+  // It starts only what it's told to.
+  claim every id, instance in @instances {
+    (old @instances).has(id)
+      or (instance.status == :starting and orders.wanted.get(id) == instance.version)
+  }
+
   if not @is_up { return }
 
   for id, edit instance in @instances {
+    invariant every other, was in old @instances {
+      if not _rest.has(other) and orders.stops(other) {
+        @status_of(other) == :stopping
+      } else {
+        @instances.get(other) == was
+      }
+    }
+
     if id < orders.next_id and not orders.wanted.has(id) and instance.status != :stopping {
       instance.enter(:stopping)
       @revision += 1
@@ -61,7 +91,10 @@ pub fn Host.obey(edit self, orders: Orders) {
   }
 
   if orders.next_id <= @next_id { return }
+  spec before_starts = @instances
   for id, version in orders.wanted {
+    invariant every other, was in before_starts { @instances.get(other) == was }
+
     if @next_id <= id < orders.next_id { @instances[id] = Instance { version } }
   }
 
@@ -71,8 +104,20 @@ pub fn Host.obey(edit self, orders: Orders) {
 
 // Lets one tick pass. A version that isn't in `behaviors` has the default behavior.
 pub fn Host.tick(edit self, behaviors: Map<Version, Behavior>) {
+  // Time alone stops nothing, and makes nothing unready.
+  claim every id: Int { @runs(id) == (old self).runs(id) }
+  claim every id, instance in old @instances {
+    instance.status != :ready or @instances.get(id) == instance
+  }
+
   var drained = Set<Int>()
   for id, edit instance in @instances {
+    invariant every other: Int { @runs(other) == (old self).runs(other) }
+    invariant every other in drained { not (old self).runs(other) }
+    invariant every other, was in old @instances {
+      was.status != :ready or @instances.get(other) == was
+    }
+
     if not instance.is_changing() { continue }
     behavior = behaviors.get(instance.version) else Behavior {}
     instance.age += 1
@@ -90,6 +135,8 @@ pub fn Host.tick(edit self, behaviors: Map<Version, Behavior>) {
 
 pub fn Host.report(self) -> Report {
   claim @agrees_with(result)
+  claim result.revision == @revision
+  claim every id: Int { result.statuses.get(id) == @status_of(id) }
 
   var statuses = Map<Int, Status>()
   for id, instance in @instances { statuses[id] = instance.status }

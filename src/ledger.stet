@@ -20,6 +20,7 @@ pub type Ledger {
   leeway: Int = 1,                       // how many times the usual wait this host is given
 }
   claim every id, _ in @entries { id < @next_id }
+  claim every method { @follows(old self) }
 
 // The instances that are known to be ready, for claims.
 pub spec fn ready_on(ledger: Ledger) -> Int {
@@ -33,6 +34,11 @@ pub spec fn ready_on(ledger: Ledger) -> Int {
 // Whether this instance is counted now, or will be before it's ordered.
 pub spec fn Ledger.allows_for(self, id: Int) -> Bool { id >= @next_id or @entries.has(id) }
 
+// Whether this instance has been neither retired nor struck out. That includes those yet to come.
+pub spec fn Ledger.wants(self, id: Int) -> Bool {
+  id >= @next_id or (@entries.get(id) is some(entry) and entry.state != :retiring)
+}
+
 pub spec fn Ledger.keeps_all_of(self, earlier: Ledger) -> Bool {
   @next_id >= earlier.next_id and every id: Int { @allows_for(id) or not earlier.allows_for(id) }
 }
@@ -41,6 +47,11 @@ pub spec fn Ledger.drops_only_gone(self, earlier: Ledger, report: Report) -> Boo
   @next_id == earlier.next_id and every id: Int {
     @allows_for(id) or not earlier.allows_for(id) or report.shows_gone(id)
   }
+}
+
+// A retirement is never taken back.
+pub spec fn Ledger.follows(self, earlier: Ledger) -> Bool {
+  every id: Int { earlier.wants(id) or not @wants(id) }
 }
 
 pub fn Ledger.new() -> Ledger { Ledger {} }

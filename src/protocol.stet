@@ -14,6 +14,8 @@ pub data Orders {
   wanted: Map<Int, Version>,
 }
 
+pub spec fn Orders.stops(self, id: Int) -> Bool { id < @next_id and not @wanted.has(id) }
+
 // From a host: the instances that it has.
 pub data Report {
   revision: Int,  // This goes up with each change on the host, which puts its reports in order.
