@@ -70,7 +70,11 @@ pub fn Controller.roll_back(edit self) -> Bool {
   true
 }
 
-pub fn Controller.receive(edit self, host: Size, report: Report) { @ledgers[host].receive(report) }
+pub fn Controller.receive(edit self, host: Size, report: Report) {
+  proved require host < @ledgers.size and report.lists_only_below(@ledgers[host].next_id)
+
+  @ledgers[host].receive(report)
+}
 
 pub fn Controller.tick(edit self, timeout: Int) {
   claim keep_all_of(@ledgers, old @ledgers)

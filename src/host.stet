@@ -37,7 +37,7 @@ pub type Host {
 pub spec fn Host.may_have(self, id: Int) -> Bool { id >= @next_id or @instances.has(id) }
 
 pub spec fn Host.follows(self, earlier: Host) -> Bool {
-  every id: Int { earlier.may_have(id) or not @may_have(id) }
+  @next_id >= earlier.next_id and every id: Int { earlier.may_have(id) or not @may_have(id) }
 }
 
 pub spec fn Host.status_of(self, id: Int) -> Status? { @instances.get(id)?.status }
@@ -49,7 +49,8 @@ pub spec fn Host.runs(self, id: Int) -> Bool {
 
 // A report may be out of date, but what it shows as gone has to be.
 pub spec fn Host.agrees_with(self, report: Report) -> Bool {
-  every id: Int { not (report.shows_gone(id) and @may_have(id)) }
+  report.lists_only_below(@next_id)
+    and every id: Int { not (report.shows_gone(id) and @may_have(id)) }
 }
 
 pub fn Host.new() -> Host { Host {} }

@@ -18,9 +18,17 @@ pub type Ledger {
   pub readonly is_silent: Bool = false,  // If so, the last report is too old to rely on.
   was_silent: Bool = false,              // when this tick began
   leeway: Int = 1,                       // how many times the usual wait this host is given
+  pub readonly newest: ProofOnly<Report> =
+    proof_only(Report { revision: 0, next_id: 0, statuses: Map() }),
 }
   claim every id, _ in @entries { id < @next_id }
   claim every method { @follows(old self) }
+  claim @newest.revision == @revision and @newest.lists_only_below(@next_id)
+
+  // Until it's retired, an instance is known to be ready just if the newest report says so.
+  claim every id, entry in @entries {
+    entry.state == :retiring or (entry.state == :ready) == @newest.shows_ready(id)
+  }
 
 // The instances that are known to be ready, for claims.
 pub spec fn ready_on(ledger: Ledger) -> Int {
@@ -92,6 +100,8 @@ fn Ledger.note_contact(edit self) {
 }
 
 pub fn Ledger.receive(edit self, report: Report) {
+  proved require report.lists_only_below(@next_id)
+  claim identical(@newest, if report.revision > old @revision { report } else { old @newest })
   claim @drops_only_gone(old self, report)
   claim @entries.size <= old @entries.size
 
@@ -100,6 +110,7 @@ pub fn Ledger.receive(edit self, report: Report) {
   if report.revision == @revision { return }
 
   @revision = report.revision
+  @newest = proof_only(report)
   @entries.retain((id, _) => not report.shows_gone(id))
   for id, edit entry in @entries {
     entry.state = state_after(entry.state, report.statuses.get(id))

@@ -23,4 +23,10 @@ pub data Report {
   statuses: Map<Int, Status>,
 }
 
+pub spec fn Report.shows_ready(self, id: Int) -> Bool { @statuses.get(id) == :ready }
+
+pub spec fn Report.lists_only_below(self, limit: Int) -> Bool {
+  every id, _ in @statuses { id < limit }
+}
+
 pub fn Report.shows_gone(self, id: Int) -> Bool { id < @next_id and not @statuses.has(id) }
