@@ -1,6 +1,8 @@
 // The controller and its hosts, joined by the simulated network.
 import random
-import ./controller { Action, Controller, Count, Limits, total_in }
+import ./controller {
+  Action, Controller, Count, Limits, has_no_unready_old, keep_floor, retire_none, total_in,
+}
 import ./host { Behavior, Host }
 import ./ledger { Ledger }
 import ./network { Channel, Conditions }
@@ -171,6 +173,16 @@ pub fn Cluster.tick(edit self, environment: Environment) -> List<Action> {
   claim total_in(@controller.ledgers)
     <= max(total_in(old @controller.ledgers), @controller.limits.desired + @controller.limits.surge)
 
+  // No retirement takes the known ready count below the floor.
+  claim keep_floor(@controller.ledgers, old @controller.ledgers, @controller.limits)
+
+  // No unready old instance is left, so none outlasts a healthy one.
+  claim has_no_unready_old(@controller.ledgers, @controller.version)
+
+  // The limits and the version that these claims go by are the user's.
+  claim @controller.limits == old @controller.limits
+  claim @controller.version == old @controller.version
+
   // An instance is only stopped if the controller had retired it.
   claim @sites.size == old @sites.size and every host, site in @sites {
     site.stopped_only_retired((old @sites)[host], (old @controller.ledgers)[host])
@@ -178,7 +190,13 @@ pub fn Cluster.tick(edit self, environment: Environment) -> List<Action> {
 
   @controller.tick(environment.timeout)
   for host in 0..@sites.size {
-    for report in @sites[host].tick(environment, edit @rng) { @controller.receive(host, report) }
+    invariant retire_none(@controller.ledgers, old @controller.ledgers)
+
+    for report in @sites[host].tick(environment, edit @rng) {
+      invariant retire_none(@controller.ledgers, old @controller.ledgers)
+
+      @controller.receive(host, report)
+    }
   }
 
   actions = @controller.reconcile()

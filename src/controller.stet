@@ -38,9 +38,9 @@ pub type Controller {
 // The claims' own terms, which are written from the spec and share nothing with the code.
 pub spec fn total_in(ledgers: [Ledger]) -> Int { ledgers.sum(ledger => ledger.entries.size) }
 
-spec fn ready_in(ledgers: [Ledger]) -> Int { ledgers.sum(ledger => ready_on(ledger)) }
+pub spec fn ready_in(ledgers: [Ledger]) -> Int { ledgers.sum(ledger => ready_on(ledger)) }
 
-spec fn has_no_unready_old(ledgers: [Ledger], version: Str) -> Bool {
+pub spec fn has_no_unready_old(ledgers: [Ledger], version: Str) -> Bool {
   every ledger in ledgers {
     every _, entry in ledger.entries {
       entry.version == version or entry.state is :ready | :retiring
@@ -51,6 +51,25 @@ spec fn has_no_unready_old(ledgers: [Ledger], version: Str) -> Bool {
 pub spec fn keep_all_of(ledgers: [Ledger], earlier: [Ledger]) -> Bool {
   ledgers.size == earlier.size and every host, ledger in ledgers {
     ledger.keeps_all_of(earlier[host]) and ledger.follows(earlier[host])
+  }
+}
+
+pub spec fn have_no_news(ledgers: [Ledger], earlier: [Ledger]) -> Bool {
+  ledgers.size == earlier.size
+    and every host, ledger in ledgers { ledger.has_no_news_since(earlier[host]) }
+}
+
+pub spec fn retire_none(ledgers: [Ledger], earlier: [Ledger]) -> Bool {
+  ledgers.size == earlier.size
+    and every host, ledger in ledgers { ledger.retires_none_since(earlier[host]) }
+}
+
+// If an instance that's reported ready has been retired since then, its host is answering, and the
+// known ready count is still at the floor or above it.
+pub spec fn keep_floor(ledgers: [Ledger], earlier: [Ledger], limits: Limits) -> Bool {
+  ledgers.size == earlier.size and every host, ledger in ledgers {
+    ledger.spares_ready_since(earlier[host])
+      or (not ledger.is_silent and ready_in(ledgers) >= limits.desired - limits.unavailable)
   }
 }
 
@@ -78,6 +97,7 @@ pub fn Controller.receive(edit self, host: Size, report: Report) {
 
 pub fn Controller.tick(edit self, timeout: Int) {
   claim keep_all_of(@ledgers, old @ledgers)
+  claim retire_none(@ledgers, old @ledgers)
   claim @limits == old @limits and total_in(@ledgers) == total_in(old @ledgers)
 
   for edit ledger in @ledgers { ledger.tick(timeout) }
@@ -132,6 +152,7 @@ pub fn Controller.host_with_room(self) -> Size? {
 }
 
 fn Controller.group_to_shrink(self) -> Group? {
+  claim result != :unknown
   claim result == :unready_old or has_no_unready_old(@ledgers, @version)
   claim if result is some(:ready_old | :ready_new) {
     ready_in(@ledgers) > @limits.desired - @limits.unavailable
@@ -156,6 +177,11 @@ fn Controller.retire_one(edit self, group: Group) -> Version {
   claim @limits == old @limits and @version == old @version
   claim total_in(@ledgers) == total_in(old @ledgers)
   claim ready_in(@ledgers) == ready_in(old @ledgers) - Int(group is :ready_old | :ready_new)
+  claim have_no_news(@ledgers, old @ledgers)
+  claim group == :unknown or every host, ledger in @ledgers {
+    ledger.spares_ready_since((old @ledgers)[host])
+      or (not ledger.is_silent and group is :ready_old | :ready_new)
+  }
 
   host = @ledgers.find_max_by(ledger => @count_on(ledger, group)) else panic("there are no hosts")
   ledger = @ledgers[host]
@@ -167,7 +193,8 @@ fn Controller.retire_one(edit self, group: Group) -> Version {
 
 // Orders one creation or retirement, or returns none if it has to wait.
 pub fn Controller.step(edit self) -> Action? {
-  claim keep_all_of(@ledgers, old @ledgers)
+  claim keep_all_of(@ledgers, old @ledgers) and have_no_news(@ledgers, old @ledgers)
+  claim if result is none { identical(@ledgers, old @ledgers) }
   claim @limits == old @limits and @version == old @version
 
   // Nothing is created above the ceiling.
@@ -175,6 +202,7 @@ pub fn Controller.step(edit self) -> Action? {
 
   // No retirement takes the known ready count below the floor.
   claim ready_in(@ledgers) >= min(ready_in(old @ledgers), @limits.desired - @limits.unavailable)
+  claim keep_floor(@ledgers, old @ledgers, @limits)
 
   // Until every unready old instance is retired, no healthy one is, and the controller doesn't
   // wait.
@@ -192,10 +220,12 @@ pub fn Controller.step(edit self) -> Action? {
 
 // Orders all that the limits allow for now. That's one wave.
 pub fn Controller.reconcile(edit self) -> List<Action> {
-  claim keep_all_of(@ledgers, old @ledgers)
-  claim @limits == old @limits
+  claim keep_all_of(@ledgers, old @ledgers) and have_no_news(@ledgers, old @ledgers)
+  claim @limits == old @limits and @version == old @version
   claim total_in(@ledgers) <= max(total_in(old @ledgers), @limits.desired + @limits.surge)
   claim ready_in(@ledgers) >= min(ready_in(old @ledgers), @limits.desired - @limits.unavailable)
+  claim keep_floor(@ledgers, old @ledgers, @limits)
+  claim has_no_unready_old(@ledgers, @version)
 
   var actions = List<Action>()
   while @step() is some(action) { actions.push(action) }

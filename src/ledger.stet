@@ -62,10 +62,31 @@ pub spec fn Ledger.follows(self, earlier: Ledger) -> Bool {
   every id: Int { earlier.wants(id) or not @wants(id) }
 }
 
+pub spec fn Ledger.retires_none_since(self, earlier: Ledger) -> Bool {
+  every id, entry in @entries {
+    entry.state != :retiring or earlier.entries.get(id)?.state == :retiring
+  }
+}
+
+// Nothing that the newest report shows as ready has been retired since then.
+pub spec fn Ledger.spares_ready_since(self, earlier: Ledger) -> Bool {
+  every id, entry in @entries {
+    not (entry.state == :retiring and earlier.wants(id) and @newest.shows_ready(id))
+  }
+}
+
+// Only creations and retirements have happened since then.
+pub spec fn Ledger.has_no_news_since(self, earlier: Ledger) -> Bool {
+  identical(@newest, earlier.newest)
+    and @is_silent == earlier.is_silent
+    and every id: Int { @allows_for(id) == earlier.allows_for(id) }
+}
+
 pub fn Ledger.new() -> Ledger { Ledger {} }
 
 pub fn Ledger.create(edit self, version: Str) {
   claim @keeps_all_of(old self)
+  claim @has_no_news_since(old self) and @retires_none_since(old self)
   claim @entries.size == old @entries.size + 1
   claim ready_on(self) == ready_on(old self)
 
@@ -76,6 +97,8 @@ pub fn Ledger.create(edit self, version: Str) {
 pub fn Ledger.retire(edit self, id: Int) {
   require @entries.has(id)
   claim @keeps_all_of(old self)
+  claim @has_no_news_since(old self)
+  claim (old @entries)[id].state == :ready or @spares_ready_since(old self)
   claim @entries.size == old @entries.size
   claim ready_on(self)
     == ready_on(old self) - Int(not @is_silent and (old @entries)[id].state == :ready)
@@ -102,7 +125,7 @@ fn Ledger.note_contact(edit self) {
 pub fn Ledger.receive(edit self, report: Report) {
   proved require report.lists_only_below(@next_id)
   claim identical(@newest, if report.revision > old @revision { report } else { old @newest })
-  claim @drops_only_gone(old self, report)
+  claim @drops_only_gone(old self, report) and @retires_none_since(old self)
   claim @entries.size <= old @entries.size
 
   if report.revision < @revision { return }
