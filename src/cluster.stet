@@ -1,10 +1,13 @@
 // The controller and its hosts, joined by the simulated network.
+part cluster_lemmas
+
 import random
 import ./controller {
-  Action, Controller, Count, Limits, has_no_unready_old, keep_floor, retire_none, total_in,
+  Action, Controller, Count, Limits, confirmed_in, has_no_unready_old, have_no_news, keep_all_of,
+  keep_floor, ready_in, retire_none, total_in,
 }
 import ./host { Behavior, Host }
-import ./ledger { Ledger }
+import ./ledger { Ledger, confirmed_on, ready_on }
 import ./network { Channel, Conditions }
 import ./protocol { Orders, Report, Version }
 
@@ -65,21 +68,40 @@ spec fn Site.stopped_only_retired(self, earlier: Site, ledger: Ledger) -> Bool {
   }
 }
 
+// Of the instances that the ledger wants, the report shows as ready just those that were ready when
+// it was sent, and they still are.
+spec fn bears_out(host: Host, report: Report, ledger: Ledger) -> Bool {
+  report.revision <= host.revision and every id: Int {
+    not ledger.wants(id)
+      or report.shows_ready(id)
+        == (host.ready_since(id) is some(since) and since <= report.revision)
+  }
+}
+
+spec fn Site.bears_out_reports(self, ledger: Ledger) -> Bool {
+  every packet in @reports.packets { bears_out(@host, packet.message, ledger) }
+}
+
+spec fn keeps_wanted_ready(host: Host, earlier: Host, ledger: Ledger) -> Bool {
+  host.revision >= earlier.revision
+    and every id: Int { host.stays_ready(earlier, id) or not ledger.wants(id) }
+}
+
+spec fn are_unharmed(sites: [Site], ledgers: [Ledger]) -> Bool {
+  sites.size == ledgers.size and every host, site in sites {
+    site.bears_out_reports(ledgers[host])
+      and bears_out(site.host, ledgers[host].newest, ledgers[host])
+  }
+}
+
 spec fn Site.respects_cut(self) -> Bool {
   not @is_cut or (@orders.packets.is_empty() and @reports.packets.is_empty())
 }
 
 spec fn running_on(sites: [Site]) -> Int { sites.sum(site => site.host.instances.size) }
 
-proof fn none_are_uncounted(sites: [Site], ledgers: [Ledger]) {
-  require are_covered(sites, ledgers)
-  claim running_on(sites) <= total_in(ledgers)
-
-  if sites.size > 0 {
-    last = sites.size - 1
-    none_are_uncounted(sites[..last], ledgers[..last])
-    pigeonhole(sites[last].host.instances.keys(), id => id, ledgers[last].entries.keys())
-  }
+spec fn serving_on(sites: [Site]) -> Int {
+  sites.sum(site => site.host.instances.values().count(instance => instance.status == :ready))
 }
 
 // Lets one tick pass on the host and its connection, and returns the reports that arrive.
@@ -92,7 +114,15 @@ fn Site.tick(edit self, environment: Environment, edit rng: random.Rng) -> List<
 
   claim every ledger: Ledger {
     if (old self).spares_wanted(ledger) {
-      @spares_wanted(ledger) and @stopped_only_retired(old self, ledger)
+      @spares_wanted(ledger)
+        and @stopped_only_retired(old self, ledger)
+        and keeps_wanted_ready(@host, old @host, ledger)
+    }
+  }
+
+  claim every ledger: Ledger {
+    if (old self).spares_wanted(ledger) and (old self).bears_out_reports(ledger) {
+      @bears_out_reports(ledger) and every report in result { bears_out(@host, report, ledger) }
     }
   }
 
@@ -112,6 +142,7 @@ fn Site.tick(edit self, environment: Environment, edit rng: random.Rng) -> List<
 fn Site.send_orders(edit self, ledger: Ledger, conditions: Conditions, edit rng: random.Rng) {
   claim if (old self).is_covered_by(ledger) { @is_covered_by(ledger) }
   claim if (old self).spares_wanted(ledger) { @spares_wanted(ledger) }
+  claim identical(@host, old @host) and identical(@reports, old @reports)
   claim if (old self).respects_cut() { @respects_cut() }
 
   if ledger.is_waiting() and not @is_cut {
@@ -146,6 +177,15 @@ pub type Cluster {
   // No message is ever on its way to or from a host that's cut off.
   claim every site in @sites { site.respects_cut() }
 
+// This holds from the start, and only a `crash` or a `fail` event can end it.
+spec fn Cluster.is_unharmed(self) -> Bool { are_unharmed(@sites, @controller.ledgers) }
+
+spec fn Cluster.stopped_only_retired(self, earlier: Cluster) -> Bool {
+  @sites.size == earlier.sites.size and every host, site in @sites {
+    site.stopped_only_retired(earlier.sites[host], earlier.controller.ledgers[host])
+  }
+}
+
 pub fn Cluster.new(
   version: Str,
   limits: Limits,
@@ -154,6 +194,7 @@ pub fn Cluster.new(
   seed: Int,
 ) -> Cluster {
   claim total_in(result.controller.ledgers) == 0
+  claim result.is_unharmed()
 
   Cluster {
     controller: Controller(version, limits, hosts, capacity),
@@ -162,8 +203,51 @@ pub fn Cluster.new(
   }
 }
 
+// The hosts have their turn, and the controller takes in the reports that arrive.
+fn Cluster.hear_reports(edit self, environment: Environment) {
+  claim @controller.limits == old @controller.limits
+  claim @controller.version == old @controller.version
+  claim total_in(@controller.ledgers) <= total_in(old @controller.ledgers)
+  claim retire_none(@controller.ledgers, old @controller.ledgers)
+  claim @stopped_only_retired(old self)
+  claim if (old self).is_unharmed() { are_being_heard(@sites, @controller.ledgers, old self) }
+
+  @controller.tick(environment.timeout)
+  for host in 0..@sites.size {
+    invariant are_covered(@sites, @controller.ledgers)
+    invariant retire_none(@controller.ledgers, old @controller.ledgers)
+    invariant if (old self).is_unharmed() { are_being_heard(@sites, @controller.ledgers, old self) }
+
+    for report in @sites[host].tick(environment, edit @rng) {
+      invariant are_covered(@sites, @controller.ledgers)
+      invariant retire_none(@controller.ledgers, old @controller.ledgers)
+      invariant if (old self).is_unharmed() {
+        are_being_heard(@sites, @controller.ledgers, old self)
+      }
+
+      @controller.receive(host, report)
+    }
+  }
+}
+
+fn Cluster.send_orders(edit self, conditions: Conditions) {
+  claim identical(@controller, old @controller)
+  claim @sites.size == old @sites.size and every host, site in @sites {
+    identical(site.host, (old @sites)[host].host)
+      and identical(site.reports, (old @sites)[host].reports)
+  }
+
+  for host in 0..@sites.size {
+    @sites[host].send_orders(@controller.ledgers[host], conditions, edit @rng)
+  }
+}
+
 // Lets one tick pass everywhere, and returns what the controller ordered.
 pub fn Cluster.tick(edit self, environment: Environment) -> List<Action> {
+  // The limits and the version that these claims go by are the user's.
+  spec limits = old @controller.limits
+  claim @controller.limits == limits and @controller.version == old @controller.version
+
   // Whatever the network does, the controller counts every instance that really exists.
   claim running_on(@sites) <= total_in(@controller.ledgers) by {
     none_are_uncounted(@sites, @controller.ledgers)
@@ -171,44 +255,40 @@ pub fn Cluster.tick(edit self, environment: Environment) -> List<Action> {
 
   // That count never rises above the ceiling, though it may be there after the ceiling is lowered.
   claim total_in(@controller.ledgers)
-    <= max(total_in(old @controller.ledgers), @controller.limits.desired + @controller.limits.surge)
+    <= max(total_in(old @controller.ledgers), limits.desired + limits.surge)
 
   // No retirement takes the known ready count below the floor.
-  claim keep_floor(@controller.ledgers, old @controller.ledgers, @controller.limits)
+  claim keep_floor(@controller.ledgers, old @controller.ledgers, limits)
 
   // No unready old instance is left, so none outlasts a healthy one.
   claim has_no_unready_old(@controller.ledgers, @controller.version)
 
-  // The limits and the version that these claims go by are the user's.
-  claim @controller.limits == old @controller.limits
-  claim @controller.version == old @controller.version
-
   // An instance is only stopped if the controller had retired it.
-  claim @sites.size == old @sites.size and every host, site in @sites {
-    site.stopped_only_retired((old @sites)[host], (old @controller.ledgers)[host])
+  claim @stopped_only_retired(old self)
+
+  // Unless an instance has failed or a host has crashed, as many really are ready as were confirmed
+  // to be, and that count doesn't fall below the floor, even while hosts are silent.
+  claim if (old self).is_unharmed() {
+    @is_unharmed()
+      and serving_on(@sites) >= confirmed_in(@controller.ledgers)
+      and confirmed_in(@controller.ledgers)
+        >= min(confirmed_in(old @controller.ledgers), limits.desired - limits.unavailable)
   }
 
-  @controller.tick(environment.timeout)
-  for host in 0..@sites.size {
-    invariant retire_none(@controller.ledgers, old @controller.ledgers)
-
-    for report in @sites[host].tick(environment, edit @rng) {
-      invariant retire_none(@controller.ledgers, old @controller.ledgers)
-
-      @controller.receive(host, report)
-    }
-  }
+  @hear_reports(environment)
+  spec heard = self
+  proof reports_harm_none(heard, old self)
 
   actions = @controller.reconcile()
-  for host in 0..@sites.size {
-    @sites[host].send_orders(@controller.ledgers[host], environment.conditions, edit @rng)
-  }
-
+  @send_orders(environment.conditions)
+  proof wave_harms_none(self, heard)
+  proof wave_keeps_confirmed(@controller.ledgers, heard.controller.ledgers, limits)
   actions
 }
 
 pub fn Cluster.apply(edit self, event: Event) {
   claim identical(@controller.ledgers, old @controller.ledgers)
+  claim if (old self).is_unharmed() { @is_unharmed() or event is :crash(_) | :sicken(_, _) }
 
   match event {
     :release(version) => @controller.release(version)

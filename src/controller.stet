@@ -1,6 +1,6 @@
 // The rules that the controller follows: which instance to create or retire next. It goes only by
 // its ledgers, and never sees the hosts themselves.
-import ./ledger { Entry, Ledger, ready_on }
+import ./ledger { Entry, Ledger, confirmed_on, ready_on }
 import ./protocol { Report, Version }
 
 // The limit only keeps the arithmetic and the memory in bounds.
@@ -37,6 +37,8 @@ pub type Controller {
 
 // The claims' own terms, which are written from the spec and share nothing with the code.
 pub spec fn total_in(ledgers: [Ledger]) -> Int { ledgers.sum(ledger => ledger.entries.size) }
+
+pub spec fn confirmed_in(ledgers: [Ledger]) -> Int { ledgers.sum(ledger => confirmed_on(ledger)) }
 
 pub spec fn ready_in(ledgers: [Ledger]) -> Int { ledgers.sum(ledger => ready_on(ledger)) }
 

@@ -11,7 +11,8 @@ pub data Behavior {
 pub data Instance {
   version: Version,
   status: Status = :starting,
-  age: Int = 0,  // ticks spent starting or stopping
+  age: Int = 0,                              // ticks spent starting or stopping
+  ready_at: ProofOnly<Int> = proof_only(0),  // the host's revision when it last became ready
 }
 
 fn Instance.is_changing(self) -> Bool { @status is :starting | :stopping }
@@ -29,6 +30,9 @@ pub type Host {
   pub readonly is_up: Bool = true,
 }
   claim @next_id >= 0 and every id, _ in @instances { id < @next_id }
+  claim every _, instance in @instances {
+    instance.status != :ready or instance.ready_at <= @revision
+  }
 
   // An instance that has gone never comes back.
   claim every method { @follows(old self) }
@@ -37,7 +41,9 @@ pub type Host {
 pub spec fn Host.may_have(self, id: Int) -> Bool { id >= @next_id or @instances.has(id) }
 
 pub spec fn Host.follows(self, earlier: Host) -> Bool {
-  @next_id >= earlier.next_id and every id: Int { earlier.may_have(id) or not @may_have(id) }
+  @next_id >= earlier.next_id
+    and @revision >= earlier.revision
+    and every id: Int { earlier.may_have(id) or not @may_have(id) }
 }
 
 pub spec fn Host.status_of(self, id: Int) -> Status? { @instances.get(id)?.status }
@@ -45,6 +51,23 @@ pub spec fn Host.status_of(self, id: Int) -> Status? { @instances.get(id)?.statu
 // Whether the host has this instance, and hasn't begun to stop it.
 pub spec fn Host.runs(self, id: Int) -> Bool {
   @instances.get(id) is some(instance) and instance.status != :stopping
+}
+
+// The revision since which this instance has been ready, if it's ready now.
+pub spec fn Host.ready_since(self, id: Int) -> Int? {
+  if @instances.get(id) is some(instance) and instance.status == :ready {
+    instance.ready_at
+  } else {
+    none
+  }
+}
+
+// If this instance was ready then, it has been ever since. If it wasn't, any readiness came later.
+pub spec fn Host.stays_ready(self, earlier: Host, id: Int) -> Bool {
+  @ready_since(id) == earlier.ready_since(id)
+    or (earlier.ready_since(id) is none
+      and @ready_since(id) is some(since)
+      and since > earlier.revision)
 }
 
 // A report may be out of date, but what it shows as gone has to be.
@@ -66,6 +89,10 @@ pub fn Host.obey(edit self, orders: Orders) {
     } else {
       @instances.get(id) == instance
     }
+  }
+
+  claim every id: Int {
+    orders.stops(id) or @ready_since(id) == (old self).ready_since(id)
   }
 
   // It starts only what it's told to.
@@ -107,17 +134,13 @@ pub fn Host.obey(edit self, orders: Orders) {
 pub fn Host.tick(edit self, behaviors: Map<Version, Behavior>) {
   // Time alone stops nothing, and makes nothing unready.
   claim every id: Int { @runs(id) == (old self).runs(id) }
-  claim every id, instance in old @instances {
-    instance.status != :ready or @instances.get(id) == instance
-  }
+  claim every id: Int { @stays_ready(old self, id) }
 
   var drained = Set<Int>()
   for id, edit instance in @instances {
     invariant every other: Int { @runs(other) == (old self).runs(other) }
     invariant every other in drained { not (old self).runs(other) }
-    invariant every other, was in old @instances {
-      was.status != :ready or @instances.get(other) == was
-    }
+    invariant @revision >= old @revision and every other: Int { @stays_ready(old self, other) }
 
     if not instance.is_changing() { continue }
     behavior = behaviors.get(instance.version) else Behavior {}
@@ -125,6 +148,7 @@ pub fn Host.tick(edit self, behaviors: Map<Version, Behavior>) {
     if instance.status == :starting and instance.age >= behavior.startup {
       instance.enter(if behavior.is_broken { :failing } else { :ready })
       @revision += 1
+      instance.ready_at = proof_only(@revision)
     } else if instance.status == :stopping and instance.age >= behavior.drain {
       drained.add(id)
       @revision += 1
@@ -171,6 +195,8 @@ pub fn Host.sicken(edit self, version: Str, most: Int) -> Int {
 
 // Sends this version's failing instances through startup again.
 pub fn Host.recover(edit self, version: Str) {
+  claim every id: Int { @ready_since(id) == (old self).ready_since(id) }
+
   for _, edit instance in @instances {
     if instance.version == version and instance.status == :failing {
       instance.enter(:starting)

@@ -30,13 +30,14 @@ pub type Ledger {
     entry.state == :retiring or (entry.state == :ready) == @newest.shows_ready(id)
   }
 
-// The instances that are known to be ready, for claims.
+// The instances that were reported ready and haven't been retired, for claims.
+pub spec fn confirmed_on(ledger: Ledger) -> Int {
+  ledger.entries.values().count(entry => entry.state == :ready)
+}
+
+// Those are only known to be ready while the host is answering.
 pub spec fn ready_on(ledger: Ledger) -> Int {
-  if ledger.is_silent {
-    0
-  } else {
-    ledger.entries.values().count(entry => entry.state == :ready)
-  }
+  if ledger.is_silent { 0 } else { confirmed_on(ledger) }
 }
 
 // Whether this instance is counted now, or will be before it's ordered.
@@ -125,6 +126,7 @@ fn Ledger.note_contact(edit self) {
 pub fn Ledger.receive(edit self, report: Report) {
   proved require report.lists_only_below(@next_id)
   claim identical(@newest, if report.revision > old @revision { report } else { old @newest })
+  claim @revision >= old @revision
   claim @drops_only_gone(old self, report) and @retires_none_since(old self)
   claim @entries.size <= old @entries.size
 
