@@ -263,6 +263,9 @@ pub fn Cluster.tick(edit self, environment: Environment) -> List<Action> {
   // No unready old instance is left, so none outlasts a healthy one.
   claim has_no_unready_old(@controller.ledgers, @controller.version)
 
+  // The controller leaves nothing undone that it could do, which is what `stall.explain` needs.
+  claim @controller.has_ordered_all()
+
   // An instance is only stopped if the controller had retired it.
   claim @stopped_only_retired(old self)
 

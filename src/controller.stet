@@ -75,6 +75,23 @@ pub spec fn keep_floor(ledgers: [Ledger], earlier: [Ledger], limits: Limits) -> 
   }
 }
 
+// Every instance that's counted is of the wanted version, and is known to be ready.
+pub spec fn Controller.has_only_ready_new(self) -> Bool {
+  every ledger in @ledgers {
+    every _, entry in ledger.entries {
+      entry.state == :ready and entry.version == @version and not ledger.is_silent
+    }
+  }
+}
+
+// This is how a wave leaves the controller.
+pub spec fn Controller.has_ordered_all(self) -> Bool {
+  @group_to_shrink() is none
+    and (@count_new() >= @limits.desired
+      or @counted() >= @limits.ceiling()
+      or @host_with_room() is none)
+}
+
 pub fn Controller.new(version: Str, limits: Limits, hosts: Size, capacity: Int?) -> Controller {
   Controller { limits, version, capacity, ledgers: List.filled(hosts, Ledger()) }
 }
@@ -114,6 +131,7 @@ pub fn Controller.counted(self) -> Int {
 
 pub fn Controller.known_ready(self) -> Int {
   claim result == ready_in(@ledgers)
+  claim if @has_only_ready_new() { result == total_in(@ledgers) }
 
   @ledgers.sum(ledger => if ledger.is_silent { 0 } else { ledger.count_ready() })
 }
@@ -124,6 +142,9 @@ fn Controller.is_in(self, group: Group, ledger: Ledger, entry: Entry) -> Bool {
 
 fn Controller.count_on(self, ledger: Ledger, group: Group) -> Int {
   claim result >= 0
+  claim result <= ledger.entries.size
+  claim (result == ledger.entries.size)
+    == every _, entry in ledger.entries { @is_in(group, ledger, entry) }
   claim (result == 0) == every _, entry in ledger.entries { not @is_in(group, ledger, entry) }
 
   ledger.entries.count((_, entry) => @is_in(group, ledger, entry))
@@ -137,13 +158,21 @@ pub fn Controller.count(self, group: Group) -> Int {
     }
   }
 
+  claim (result == total_in(@ledgers)) == every ledger in @ledgers {
+    every _, entry in ledger.entries { @is_in(group, ledger, entry) }
+  }
+
   @ledgers.sum(ledger => @count_on(ledger, group))
 }
 
 // This leaves out those on silent hosts, so they're replaced as far as the ceiling allows.
 pub fn Controller.count_new(self) -> Int { @count(:ready_new) + @count(:unready_new) }
 
-pub fn Controller.is_done(self) -> Bool { @counted() == @count(:ready_new) == @limits.desired }
+pub fn Controller.is_done(self) -> Bool {
+  claim result == (@has_only_ready_new() and total_in(@ledgers) == @limits.desired)
+
+  @counted() == @count(:ready_new) == @limits.desired
+}
 
 // Returns the emptiest host that's answering and has room.
 pub fn Controller.host_with_room(self) -> Size? {
@@ -196,7 +225,7 @@ fn Controller.retire_one(edit self, group: Group) -> Version {
 // Orders one creation or retirement, or returns none if it has to wait.
 pub fn Controller.step(edit self) -> Action? {
   claim keep_all_of(@ledgers, old @ledgers) and have_no_news(@ledgers, old @ledgers)
-  claim if result is none { identical(@ledgers, old @ledgers) }
+  claim if result is none { identical(@ledgers, old @ledgers) and @has_ordered_all() }
   claim @limits == old @limits and @version == old @version
 
   // Nothing is created above the ceiling.
@@ -228,6 +257,7 @@ pub fn Controller.reconcile(edit self) -> List<Action> {
   claim ready_in(@ledgers) >= min(ready_in(old @ledgers), @limits.desired - @limits.unavailable)
   claim keep_floor(@ledgers, old @ledgers, @limits)
   claim has_no_unready_old(@ledgers, @version)
+  claim @has_ordered_all()
 
   var actions = List<Action>()
   while @step() is some(action) { actions.push(action) }

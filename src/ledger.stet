@@ -153,6 +153,9 @@ pub fn Ledger.count_ready(self) -> Int { @entries.count((_, entry) => entry.stat
 
 // The orders that the host hasn't yet been seen to carry out.
 pub fn Ledger.count_awaited(self) -> Int {
+  claim result >= 0
+  claim (result == 0) == every _, entry in @entries { entry.state is :ready | :unready }
+
   @entries.count((_, entry) => entry.state is :unconfirmed | :retiring)
 }
 

@@ -1,13 +1,28 @@
 // Says why a controller that has ordered all it can hasn't finished, from what it knows itself.
 import ./controller { Controller }
+import ./ledger { Ledger }
 import ./scenario { host_name }
 
 fn instances(count: Int) -> Text { count.with_noun("instance", "instances") }
 
+spec fn is_up_to_date(ledger: Ledger) -> Bool {
+  every _, entry in ledger.entries { not ledger.is_silent and entry.state is :ready | :unready }
+}
+
 // What's wrong, or is still awaited.
 fn causes(controller: Controller) -> List<Text> {
+  claim if result.is_empty() {
+    controller.count(:unready_new) == 0
+      and every ledger in controller.ledgers { is_up_to_date(ledger) }
+  }
+
   var lines = List<Text>(), awaited = 0
   for host, ledger in controller.ledgers {
+    invariant awaited >= 0
+    invariant if lines.is_empty() and awaited == 0 {
+      every earlier in controller.ledgers[..host] { is_up_to_date(earlier) }
+    }
+
     if not ledger.is_silent {
       awaited += ledger.count_awaited()
     } else if not ledger.entries.is_empty() {
@@ -45,6 +60,10 @@ fn why_no_room(controller: Controller) -> Str {
 
 // The limits that hold the controller back.
 fn obstacles(controller: Controller) -> List<Text> {
+  claim if result.is_empty() and controller.has_ordered_all() {
+    controller.count(:ready_old) == 0 and controller.count_new() >= controller.limits.desired
+  }
+
   var lines = List<Text>()
   limits = controller.limits
   missing = limits.desired - controller.count_new()
@@ -69,10 +88,14 @@ fn obstacles(controller: Controller) -> List<Text> {
 }
 
 pub fn explain(controller: Controller) -> List<Text> {
+  claim if controller.has_ordered_all() { not result.is_empty() }
+
   // A run can be out of time just after a fault that the controller hasn't heard of yet.
   if controller.is_done() {
     return ["the controller sees nothing to do, but its reports are behind"]
   }
 
-  causes(controller) + obstacles(controller)
+  reasons = causes(controller) + obstacles(controller)
+  prove if reasons.is_empty() and controller.has_ordered_all() { controller.has_only_ready_new() }
+  reasons
 }
