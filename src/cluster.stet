@@ -3,8 +3,8 @@ part cluster_lemmas
 
 import random
 import ./controller {
-  Action, Controller, Count, Limits, confirmed_in, has_no_unready_old, have_no_news, keep_all_of,
-  keep_floor, ready_in, retire_none, total_in,
+  Action, Controller, Count, Limits, confirmed_in, fits, has_no_unready_old, have_no_news,
+  keep_all_of, keep_floor, ready_in, retire_none, total_in,
 }
 import ./host { Behavior, Host }
 import ./ledger { Ledger, confirmed_on, ready_on }
@@ -87,15 +87,20 @@ spec fn keeps_wanted_ready(host: Host, earlier: Host, ledger: Ledger) -> Bool {
     and every id: Int { host.stays_ready(earlier, id) or not ledger.wants(id) }
 }
 
+spec fn Site.is_unharmed(self, ledger: Ledger) -> Bool {
+  @bears_out_reports(ledger) and bears_out(@host, ledger.newest, ledger)
+}
+
 spec fn are_unharmed(sites: [Site], ledgers: [Ledger]) -> Bool {
-  sites.size == ledgers.size and every host, site in sites {
-    site.bears_out_reports(ledgers[host])
-      and bears_out(site.host, ledgers[host].newest, ledgers[host])
-  }
+  sites.size == ledgers.size and every host, site in sites { site.is_unharmed(ledgers[host]) }
 }
 
 spec fn Site.respects_cut(self) -> Bool {
   not @is_cut or (@orders.packets.is_empty() and @reports.packets.is_empty())
+}
+
+spec fn hosts_follow(sites: [Site], earlier: [Site]) -> Bool {
+  sites.size == earlier.size and every host, site in sites { site.host.follows(earlier[host].host) }
 }
 
 spec fn running_on(sites: [Site]) -> Int { sites.sum(site => site.host.instances.size) }
@@ -127,6 +132,7 @@ fn Site.tick(edit self, environment: Environment, edit rng: random.Rng) -> List<
   }
 
   claim if (old self).respects_cut() { @respects_cut() }
+  claim @host.follows(old @host)
 
   @host.tick(environment.behaviors)
   for orders in @orders.tick() { @host.obey(orders) }
@@ -177,6 +183,11 @@ pub type Cluster {
   // No message is ever on its way to or from a host that's cut off.
   claim every site in @sites { site.respects_cut() }
 
+  // No tick or event brings back an instance that has gone.
+  claim every method { hosts_follow(@sites, old @sites) }
+
+  claim every method { @controller.capacity == old @controller.capacity }
+
 // This holds from the start, and only a `crash` or a `fail` event can end it.
 spec fn Cluster.is_unharmed(self) -> Bool { are_unharmed(@sites, @controller.ledgers) }
 
@@ -203,30 +214,61 @@ pub fn Cluster.new(
   }
 }
 
-// The hosts have their turn, and the controller takes in the reports that arrive.
+// One host has its turn, and the controller takes in the reports that arrive from it.
+fn Cluster.hear_from(edit self, host: Size, environment: Environment) {
+  require host < @sites.size
+  spec site = (old @sites)[host]
+  spec ledger = (old @controller.ledgers)[host]
+  claim @controller.limits == old @controller.limits
+  claim @controller.version == old @controller.version
+  claim identical(@sites, (old @sites).with_item_at(host, @sites[host]))
+  claim identical(
+    @controller.ledgers,
+    (old @controller.ledgers).with_item_at(host, @controller.ledgers[host]),
+  )
+  claim total_in(@controller.ledgers) <= total_in(old @controller.ledgers)
+  claim had_turn(@sites[host], @controller.ledgers[host], site, ledger)
+
+  reports = @sites[host].tick(environment, edit @rng)
+  for report in reports {
+    invariant identical(
+      @controller.ledgers,
+      (old @controller.ledgers).with_item_at(host, @controller.ledgers[host]),
+    )
+    invariant @sites[host].is_covered_by(@controller.ledgers[host])
+    invariant has_only_heard(@controller.ledgers[host], ledger)
+    invariant if site.is_unharmed(ledger) {
+      bears_out(@sites[host].host, @controller.ledgers[host].newest, ledger)
+    }
+
+    @controller.receive(host, report)
+  }
+
+  proof reports_harm_none(@sites[host], @controller.ledgers[host], site, ledger)
+}
+
 fn Cluster.hear_reports(edit self, environment: Environment) {
   claim @controller.limits == old @controller.limits
   claim @controller.version == old @controller.version
   claim total_in(@controller.ledgers) <= total_in(old @controller.ledgers)
   claim retire_none(@controller.ledgers, old @controller.ledgers)
   claim @stopped_only_retired(old self)
-  claim if (old self).is_unharmed() { are_being_heard(@sites, @controller.ledgers, old self) }
+  claim if (old self).is_unharmed() {
+    @is_unharmed() and confirmed_in(@controller.ledgers) >= confirmed_in(old @controller.ledgers)
+  }
 
   @controller.tick(environment.timeout)
+  spec ticked = self
   for host in 0..@sites.size {
-    invariant are_covered(@sites, @controller.ledgers)
-    invariant retire_none(@controller.ledgers, old @controller.ledgers)
-    invariant if (old self).is_unharmed() { are_being_heard(@sites, @controller.ledgers, old self) }
+    invariant have_had_turns(self, ticked, host)
 
-    for report in @sites[host].tick(environment, edit @rng) {
-      invariant are_covered(@sites, @controller.ledgers)
-      invariant retire_none(@controller.ledgers, old @controller.ledgers)
-      invariant if (old self).is_unharmed() {
-        are_being_heard(@sites, @controller.ledgers, old self)
-      }
+    @hear_from(host, environment)
+  }
 
-      @controller.receive(host, report)
-    }
+  prove if (old self).is_unharmed() {
+    confirmed_in(@controller.ledgers) >= confirmed_in(old @controller.ledgers)
+  } by {
+    confirmed_are_no_fewer(@controller.ledgers, old @controller.ledgers)
   }
 }
 
@@ -257,6 +299,11 @@ pub fn Cluster.tick(edit self, environment: Environment) -> List<Action> {
   claim total_in(@controller.ledgers)
     <= max(total_in(old @controller.ledgers), limits.desired + limits.surge)
 
+  // No host is filled past its capacity.
+  claim every site in @sites { fits(site.host.instances.size, @controller.capacity) } by {
+    none_are_uncounted(@sites, @controller.ledgers)
+  }
+
   // No retirement takes the known ready count below the floor.
   claim keep_floor(@controller.ledgers, old @controller.ledgers, limits)
 
@@ -280,8 +327,6 @@ pub fn Cluster.tick(edit self, environment: Environment) -> List<Action> {
 
   @hear_reports(environment)
   spec heard = self
-  proof reports_harm_none(heard, old self)
-
   actions = @controller.reconcile()
   @send_orders(environment.conditions)
   proof wave_harms_none(self, heard)

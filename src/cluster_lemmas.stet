@@ -4,6 +4,7 @@ part of cluster
 proof fn none_are_uncounted(sites: [Site], ledgers: [Ledger]) {
   require are_covered(sites, ledgers)
   claim running_on(sites) <= total_in(ledgers)
+  claim every host, site in sites { site.host.instances.size <= ledgers[host].entries.size }
 
   if sites.size > 0 {
     last = sites.size - 1
@@ -44,16 +45,15 @@ proof fn confirmed_are_serving(sites: [Site], ledgers: [Ledger]) {
   }
 }
 
-spec fn stay_confirmed(ledgers: [Ledger], earlier: [Ledger]) -> Bool {
-  ledgers.size == earlier.size and every host, ledger in ledgers {
-    every id, entry in earlier[host].entries {
-      entry.state != :ready or ledger.entries.get(id)?.state == :ready
-    }
+spec fn stays_confirmed(ledger: Ledger, earlier: Ledger) -> Bool {
+  every id, entry in earlier.entries {
+    entry.state != :ready or ledger.entries.get(id)?.state == :ready
   }
 }
 
 proof fn confirmed_are_no_fewer(ledgers: [Ledger], earlier: [Ledger]) {
-  require stay_confirmed(ledgers, earlier)
+  require ledgers.size == earlier.size
+  require every host, ledger in ledgers { stays_confirmed(ledger, earlier[host]) }
   claim confirmed_in(ledgers) >= confirmed_in(earlier)
 
   if ledgers.size > 0 {
@@ -68,31 +68,41 @@ proof fn confirmed_are_no_fewer(ledgers: [Ledger], earlier: [Ledger]) {
   }
 }
 
-// What holds while the controller takes in a tick's reports, if no instance has been harmed.
-spec fn are_being_heard(sites: [Site], ledgers: [Ledger], earlier: Cluster) -> Bool {
-  sites.size == ledgers.size == earlier.sites.size and every host, site in sites {
+spec fn has_only_heard(ledger: Ledger, earlier: Ledger) -> Bool {
+  ledger.follows(earlier)
+    and ledger.retires_none_since(earlier)
+    and ledger.next_id == earlier.next_id
+    and ledger.revision >= earlier.revision
+}
+
+// How one host's turn leaves its site and its ledger.
+spec fn had_turn(site: Site, ledger: Ledger, earlier: Site, before: Ledger) -> Bool {
+  site.host.follows(earlier.host)
+    and site.stopped_only_retired(earlier, before)
+    and ledger.retires_none_since(before)
+    and (not earlier.is_unharmed(before)
+      or (site.is_unharmed(ledger) and stays_confirmed(ledger, before)))
+}
+
+spec fn have_had_turns(cluster: Cluster, earlier: Cluster, turns: Int) -> Bool {
+  cluster.sites.size == earlier.sites.size and every host, site in cluster.sites {
+    ledger = cluster.controller.ledgers[host]
     before = earlier.controller.ledgers[host]
-    site.bears_out_reports(before)
-      and bears_out(site.host, ledgers[host].newest, before)
-      and keeps_wanted_ready(site.host, earlier.sites[host].host, before)
-      and ledgers[host].revision >= before.revision
-      and ledgers[host].follows(before)
+    if host < turns {
+      had_turn(site, ledger, earlier.sites[host], before)
+    } else {
+      identical(site, earlier.sites[host]) and identical(ledger, before)
+    }
   }
 }
 
-proof fn reports_harm_none(cluster: Cluster, earlier: Cluster) {
-  require retire_none(cluster.controller.ledgers, earlier.controller.ledgers)
-  require if earlier.is_unharmed() {
-    are_being_heard(cluster.sites, cluster.controller.ledgers, earlier)
-  }
-
-  claim if earlier.is_unharmed() {
-    cluster.is_unharmed()
-      and confirmed_in(cluster.controller.ledgers) >= confirmed_in(earlier.controller.ledgers)
-  }
-
-  if earlier.is_unharmed() {
-    confirmed_are_no_fewer(cluster.controller.ledgers, earlier.controller.ledgers)
+proof fn reports_harm_none(site: Site, ledger: Ledger, earlier: Site, before: Ledger) {
+  require site.is_covered_by(ledger), has_only_heard(ledger, before)
+  require keeps_wanted_ready(site.host, earlier.host, before)
+  claim if earlier.is_unharmed(before)
+      and site.bears_out_reports(before)
+      and bears_out(site.host, ledger.newest, before) {
+    site.is_unharmed(ledger) and stays_confirmed(ledger, before)
   }
 }
 

@@ -34,8 +34,13 @@ pub type Controller {
   pub readonly ledgers: List<Ledger>,  // one for each host
   earlier_versions: List<Version> = [],
 }
+  claim every ledger in @ledgers { fits(ledger.entries.size, @capacity) }
 
 // The claims' own terms, which are written from the spec and share nothing with the code.
+pub spec fn fits(count: Int, capacity: Int?) -> Bool {
+  if capacity is some(most) { count <= max(most, 0) } else { true }
+}
+
 pub spec fn total_in(ledgers: [Ledger]) -> Int { ledgers.sum(ledger => ledger.entries.size) }
 
 pub spec fn confirmed_in(ledgers: [Ledger]) -> Int { ledgers.sum(ledger => confirmed_on(ledger)) }

@@ -74,7 +74,8 @@ fn apply_with_note(edit cluster: Cluster, due: Scheduled) -> Text {
   due.line.words[2..].join(" ")
 }
 
-pub fn run(scenario: Scenario) -> Run {
+// With no clock or other port to use, a run can only depend on its scenario and that one's seed.
+pub fn run(scenario: Scenario) -> Run uses nothing {
   Scenario { environment, events, versions, .. } = scenario
   last_tick = (events.last()?.tick else 0) + scenario.patience
   var cluster = warmed_up(scenario)
