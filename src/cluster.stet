@@ -7,7 +7,7 @@ import ./controller {
   keep_all_of, keep_floor, ready_in, retire_none, total_in,
 }
 import ./host { Behavior, Host }
-import ./ledger { Ledger, confirmed_on, ready_on }
+import ./ledger { Ledger, confirmed_on }
 import ./network { Channel, Conditions }
 import ./protocol { Orders, Report, Version }
 
@@ -300,9 +300,7 @@ pub fn Cluster.tick(edit self, environment: Environment) -> List<Action> {
     <= max(total_in(old @controller.ledgers), limits.desired + limits.surge)
 
   // No host is filled past its capacity.
-  claim every site in @sites { fits(site.host.instances.size, @controller.capacity) } by {
-    none_are_uncounted(@sites, @controller.ledgers)
-  }
+  claim every site in @sites { fits(site.host.instances.size, @controller.capacity) }
 
   // No retirement takes the known ready count below the floor.
   claim keep_floor(@controller.ledgers, old @controller.ledgers, limits)

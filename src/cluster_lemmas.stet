@@ -127,9 +127,8 @@ proof fn wave_keeps_confirmed(ledgers: [Ledger], earlier: [Ledger], limits: Limi
   require have_no_news(ledgers, earlier), keep_floor(ledgers, earlier, limits)
   claim confirmed_in(ledgers) >= min(confirmed_in(earlier), limits.desired - limits.unavailable)
 
-  if ready_in(ledgers) >= limits.desired - limits.unavailable {
-    sum_le(ledgers, ledger => ready_on(ledger), ledger => confirmed_on(ledger))
-  } else {
+  // At the floor, the known ready instances are enough. Below it, no confirmed one was retired.
+  if ready_in(ledgers) < limits.desired - limits.unavailable {
     confirmed_are_no_fewer(ledgers, earlier)
   }
 }

@@ -119,10 +119,7 @@ pub fn Host.obey(edit self, orders: Orders) {
   }
 
   if orders.next_id <= @next_id { return }
-  spec before_starts = @instances
   for id, version in orders.wanted {
-    invariant every other, was in before_starts { @instances.get(other) == was }
-
     if @next_id <= id < orders.next_id { @instances[id] = Instance { version } }
   }
 
