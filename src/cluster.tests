@@ -265,3 +265,16 @@ test "a cut loses the messages on their way in both directions, even if it's hea
   expect ticks_after_cut(4, cluster => cluster.instances().size == 1) == 6
   expect ticks_after_cut(12, cluster => cluster.controller.known_ready() == 1) == 6
 }
+
+test "a crashed host isn't at rest while its last report is on its way" {
+  environment = Environment { conditions: Conditions { min_delay: 9, max_delay: 9 }, timeout: 2 }
+  var cluster = Cluster("v1", Limits { desired: 0, surge: 0, unavailable: 0 }, 1, none, 1)
+  _ = cluster.tick(environment)
+  cluster.apply(:crash(0))
+
+  // It goes silent, is brought back by that report in the 9th tick, and is silent again 6 later.
+  for tick in 1..=15 {
+    _ = cluster.tick(environment)
+    expect cluster.is_at_rest(environment.conditions) == (tick == 15)
+  }
+}

@@ -63,6 +63,8 @@ test "instances can fail and recover" {
   host.wait(3)
   expect host.sicken("v2", 2) == 0 and host.sicken("v1", 2) == 2
   expect host.statuses() == [:failing, :failing, :ready]
+  host.recover("v2")
+  expect host.statuses() == [:failing, :failing, :ready]
   host.recover("v1")
   host.wait(3)
   expect host.statuses() == [:ready, :ready, :ready]
