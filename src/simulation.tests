@@ -279,3 +279,20 @@ test "a second stall is reported, with its own reasons" {
     - can't retire 2 old instances: 2 known ready, and the floor is 2
     """
 }
+
+test "a host that comes back doesn't start what was ordered under a higher ceiling" {
+  (fault, remedy) = each(("cut", "heal"), ("crash", "restart"))
+  Run { rows, outcome } = run(scenario.parse("""
+    running v1
+    replicas 2
+    hosts 2
+    at 1 {fault} h2
+    at 1 replicas 40
+    at 50 replicas 2
+    at 100 {remedy} h2
+    """))
+
+  later = rows.filter(row => row.tick is some(tick) and tick >= 100)
+  expect later.map(row => row.counts.versions[0].total).max() is some(most) and most <= 3
+  expect outcome == :done
+}
