@@ -3,8 +3,8 @@ part cluster_lemmas
 
 import random
 import ./controller {
-  Action, Controller, Count, Limits, confirmed_in, fits, has_no_unready_old, have_no_news,
-  keep_all_of, keep_floor, ready_in, retire_none, total_in,
+  Action, Controller, Count, Limits, confirmed_in, creations_fit, fits, has_no_unready_old,
+  have_no_news, keep_all_of, keep_floor, ready_in, retire_none, total_in,
 }
 import ./host { Behavior, Host }
 import ./ledger { Ledger, confirmed_on }
@@ -298,6 +298,9 @@ pub fn Cluster.tick(edit self, environment: Environment) -> List<Action> {
   // That count never rises above the ceiling, though it may be there after the ceiling is lowered.
   claim total_in(@controller.ledgers)
     <= max(total_in(old @controller.ledgers), limits.desired + limits.surge)
+
+  // Lowering the ceiling withdraws the creations that no longer fit, even on a silent host.
+  claim creations_fit(@controller.ledgers, limits)
 
   // No host is filled past its capacity.
   claim every site in @sites { fits(site.host.instances.size, @controller.capacity) }

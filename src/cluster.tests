@@ -25,6 +25,7 @@ type Trial {
   allowed: Int = 0,   // The ceiling, or an earlier and higher one that hasn't been worked off.
   promised: Int = 0,  // The floor, or as much of it as has been reached.
   gone: Set<(Int, Int)> = Set(),
+  ceilings: List<Int> = [],  // one for each tick so far
 }
 
 fn Trial.new(seed: Int, fleet: Fleet) -> Trial {
@@ -107,6 +108,17 @@ fn Trial.checked_tick(edit self, event: Event?, faults: Faults) {
 
   @allowed = max(desired + surge, min(@allowed, controller.counted()))
   expect after.size <= controller.counted() <= @allowed
+
+  // An instance only starts if it fits under a ceiling that stood when its order could have been
+  // sent, or since. Only those that have been retired don't count.
+  @ceilings.push(desired + surge)
+  if after.keys().any(key => not before.has(key)) {
+    kept =
+      after.keys().count(((host, id)) => controller.ledgers[host].entries[id].state != :retiring)
+    recent = @ceilings.last_items(@environment.conditions.max_delay + 1)
+    expect recent.any(ceiling => kept <= ceiling)
+  }
+
   if controller.capacity is some(most) {
     expect @cluster.sites.all(site => site.host.instances.size <= most)
   }
@@ -171,6 +183,25 @@ test "whatever came before, the last release finishes once the faults are mended
 
   expect trial.cluster.controller.is_done()
   expect trial.cluster.instances().values() == List.filled(limits.desired, (version, Status.ready))
+}
+
+test "the limits hold when they swing while hosts come and go" (seed: u32, fleet: Fleet) {
+  var trial = Trial(seed, fleet)
+  for _ in 0..4 {
+    host = trial.rng.below(fleet.hosts)
+    (fault, remedy) = if trial.rng.chance(0.5) {
+      (Event.cut(host), Event.heal(host))
+    } else {
+      (Event.crash(host), Event.restart(host))
+    }
+
+    larger = Event.replicas(trial.rng.between(0, 2 * fleet.most_replicas))
+    smaller = Event.replicas(trial.rng.between(0, fleet.most_replicas / 2))
+    for event in [fault, larger, trial.random_event(:all), smaller, remedy] {
+      trial.checked_tick(event, :all)
+      for _ in 0..[0, 2, 25][trial.rng.below(3)] { trial.checked_tick(none, :all) }
+    }
+  }
 }
 
 test "a cluster that's at rest stays as it is, even with faults unmended" (seed: u32) {

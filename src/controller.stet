@@ -47,6 +47,18 @@ pub spec fn confirmed_in(ledgers: [Ledger]) -> Int { ledgers.sum(ledger => confi
 
 pub spec fn ready_in(ledgers: [Ledger]) -> Int { ledgers.sum(ledger => ready_on(ledger)) }
 
+pub spec fn wanted_in(ledgers: [Ledger]) -> Int {
+  ledgers.sum(ledger => ledger.entries.values().count(entry => entry.state != :retiring))
+}
+
+// An unconfirmed creation is ordered again every tick, so it has to fit under today's ceiling,
+// along with all else that hasn't been retired.
+pub spec fn creations_fit(ledgers: [Ledger], limits: Limits) -> Bool {
+  wanted_in(ledgers) <= limits.desired + limits.surge or every ledger in ledgers {
+    every _, entry in ledger.entries { entry.state != :unconfirmed }
+  }
+}
+
 pub spec fn has_no_unready_old(ledgers: [Ledger], version: Str) -> Bool {
   every ledger in ledgers {
     every _, entry in ledger.entries {
@@ -235,6 +247,7 @@ pub fn Controller.step(edit self) -> Action? {
 
   // Nothing is created above the ceiling.
   claim total_in(@ledgers) <= max(total_in(old @ledgers), @limits.desired + @limits.surge)
+  claim if result is none { creations_fit(@ledgers, @limits) }
 
   // No retirement takes the known ready count below the floor.
   claim ready_in(@ledgers) >= min(ready_in(old @ledgers), @limits.desired - @limits.unavailable)
@@ -259,6 +272,7 @@ pub fn Controller.reconcile(edit self) -> List<Action> {
   claim keep_all_of(@ledgers, old @ledgers) and have_no_news(@ledgers, old @ledgers)
   claim @limits == old @limits and @version == old @version
   claim total_in(@ledgers) <= max(total_in(old @ledgers), @limits.desired + @limits.surge)
+  claim creations_fit(@ledgers, @limits)
   claim ready_in(@ledgers) >= min(ready_in(old @ledgers), @limits.desired - @limits.unavailable)
   claim keep_floor(@ledgers, old @ledgers, @limits)
   claim has_no_unready_old(@ledgers, @version)
