@@ -10,9 +10,11 @@
   during a release of a broken version, nothing is left to recover.
 - **What about a host that never answers again?** Its instances may still be running, so they count
   toward the ceiling until it reports. That can stall a release for good. Nothing writes a host off.
-- **What does the ceiling mean just after it's lowered?** Instances that were already ordered can
-  still start, so the count can be above the new ceiling for a while. No more are ordered until it's
-  below it again.
+- **What does the ceiling mean just after it's lowered?** Unconfirmed creations that no longer fit
+  are withdrawn, but an order that's on its way can still start them. Those that do fit stand, and
+  can start while retired ones are still there. So the count can be above the new ceiling for a
+  while, and can even rise. No more are ordered until it's below it again. The alternative is to
+  withdraw every unconfirmed creation, which would throw away instances that may be serving.
 
 ## Rules that must always hold
 The ceiling is the desired count plus the surge. The floor is the desired count less the number that
@@ -33,8 +35,9 @@ may be unavailable, or 0.
 - An unconfirmed or starting instance is unready. A retirement is never taken back, even by a rollback.
 - An unready instance of the wanted version isn't replaced. It stalls the release, and nothing rolls
   back by itself.
-- A silent host's instances aren't known to be ready, and only its unready old ones are retired. Those
-  of the wanted version are replaced elsewhere, as far as the ceiling allows.
+- A silent host's instances aren't known to be ready, and only its unready old ones are retired,
+  and unconfirmed ones that don't fit under a lowered ceiling. Those of the wanted version are
+  replaced elsewhere, as far as the ceiling allows.
 - A run isn't done while a silent host has instances counted, even if they've all been replaced.
 - A new instance goes to the host with the fewest. Instances are never moved just to even them out.
 - Surge and unavailable may both be 0. A release then stalls, and says so.

@@ -12,13 +12,21 @@ pub fn Limits.ceiling(self) -> Int { @desired + @surge }
 pub fn Limits.floor(self) -> Int { max(@desired - @unavailable, 0) }
 
 // "New" is the version that's wanted now, and "old" is any other, however many releases overlap.
-pub type Group = unready_old | ready_old | unready_new | ready_new | unknown | retiring
+pub type Group =
+  | unready_old
+  | ready_old
+  | unready_new
+  | ready_new
+  | stranded_new  // ordered on a host that went silent without confirming it
+  | unknown
+  | retiring
 
 // A silent host's healthy instances are neither relied on nor retired. If they were taken for
 // unready, a controller that was cut off from every host would retire the whole service.
 table group_of(state: ledger.State, is_new: Bool, is_silent: Bool) -> Group {
   :retiring                | _     | _    => :retiring
   :unconfirmed or :unready | false | _    => :unready_old
+  :unconfirmed             | true  | true => :stranded_new
   _                        | _     | true => :unknown
   :ready                   | false | _    => :ready_old
   :ready                   | true  | _    => :ready_new
@@ -47,9 +55,11 @@ pub spec fn confirmed_in(ledgers: [Ledger]) -> Int { ledgers.sum(ledger => confi
 
 pub spec fn ready_in(ledgers: [Ledger]) -> Int { ledgers.sum(ledger => ready_on(ledger)) }
 
-pub spec fn wanted_in(ledgers: [Ledger]) -> Int {
-  ledgers.sum(ledger => ledger.entries.values().count(entry => entry.state != :retiring))
+spec fn wanted_on(ledger: Ledger) -> Int {
+  ledger.entries.values().count(entry => entry.state != :retiring)
 }
+
+spec fn wanted_in(ledgers: [Ledger]) -> Int { ledgers.sum(ledger => wanted_on(ledger)) }
 
 // An unconfirmed creation is ordered again every tick, so it has to fit under today's ceiling,
 // along with all else that hasn't been retired.
@@ -163,12 +173,14 @@ fn Controller.count_on(self, ledger: Ledger, group: Group) -> Int {
   claim (result == ledger.entries.size)
     == every _, entry in ledger.entries { @is_in(group, ledger, entry) }
   claim (result == 0) == every _, entry in ledger.entries { not @is_in(group, ledger, entry) }
+  claim if group == :retiring { result == ledger.entries.size - wanted_on(ledger) }
 
   ledger.entries.count((_, entry) => @is_in(group, ledger, entry))
 }
 
 pub fn Controller.count(self, group: Group) -> Int {
   claim result >= 0
+  claim if group == :retiring { result == total_in(@ledgers) - wanted_in(@ledgers) }
   claim if result == 0 {
     every ledger in @ledgers {
       every _, entry in ledger.entries { not @is_in(group, ledger, entry) }
@@ -201,6 +213,7 @@ pub fn Controller.host_with_room(self) -> Size? {
 
 fn Controller.group_to_shrink(self) -> Group? {
   claim result != :unknown
+  claim if result is none { creations_fit(@ledgers, @limits) }
   claim result == :unready_old or has_no_unready_old(@ledgers, @version)
   claim if result is some(:ready_old | :ready_new) {
     ready_in(@ledgers) > @limits.desired - @limits.unavailable
@@ -215,6 +228,7 @@ fn Controller.group_to_shrink(self) -> Group? {
   has_too_many_new = @count_new() > @limits.desired
   stays_over_ceiling = @counted() - @count(:retiring) > @limits.ceiling()
   if (has_too_many_new or stays_over_ceiling) and @count(:unready_new) > 0 { return :unready_new }
+  if stays_over_ceiling and @count(:stranded_new) > 0 { return :stranded_new }
   if has_too_many_new and can_spare_ready { return :ready_new }
   none
 }

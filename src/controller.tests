@@ -126,6 +126,23 @@ test "a silent host's instances are replaced elsewhere, but still count toward t
   expect controller.ledgers.map(ledger => ledger.entries.size) == [2, 3]
 }
 
+test "a lower ceiling withdraws just as many of a silent host's creations as it has to" {
+  var controller = running(surge: 1, unavailable: 0)
+  controller.limits.desired = 10
+  expect controller.wave() == "+v1 +v1 +v1 +v1 +v1 +v1"
+  controller.ledgers[0].tick(0)
+
+  // The answering host's go first, since it can really be made to stop them.
+  controller.limits.desired = 5
+  expect controller.wave() == "-v1 -v1 -v1 -v1"
+  expect controller.ledgers.map(ledger => ledger.orders().wanted.size) == [4, 2]
+
+  // Those that were reported ready are left alone, whatever the ceiling.
+  controller.limits = Limits { desired: 0, surge: 0, unavailable: 0 }
+  _ = controller.reconcile()
+  expect controller.ledgers.map(ledger => ledger.orders().wanted.size) == [2, 0]
+}
+
 test "a controller that hears from nobody retires nothing healthy" {
   var controller = running(surge: 4, unavailable: 4)
   controller.tick(0)
