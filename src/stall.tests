@@ -80,3 +80,10 @@ test "a stall ends when its cause does" {
 test "a slow release isn't a stall" {
   expect ending("version v2 startup 500; delay 40; at 1 release v2") == "done"
 }
+
+test "a stall isn't called while a host that was just healed is sure to go silent" {
+  // h1's next report comes 5 ticks too late, so its failed instance is replaced on h2.
+  short_cut = "delay 20; at 1 fail 1 v1; at 30 cut h1; at 45 heal h1"
+  expect ending("{short_cut}; at 500 surge 1") == "done"  // That event changes nothing.
+  expect ending(short_cut) == "done"
+}
