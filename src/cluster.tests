@@ -219,6 +219,37 @@ test "a cluster that's at rest stays as it is, even with faults unmended" (seed:
   }
 }
 
+// Lets a copy of the cluster run on for longer than any message takes.
+fn Trial.expect_no_change(self) {
+  var later = copy @cluster
+  instances = later.instances()
+  silences = later.controller.ledgers.map(ledger => ledger.is_silent)
+  for _ in 0..2 * @environment.conditions.max_delay + 2 {
+    expect later.tick(@environment).is_empty()
+    expect later.instances() == instances
+    expect later.controller.ledgers.map(ledger => ledger.is_silent) == silences
+    expect later.is_at_rest(@environment.conditions)
+  }
+}
+
+test "where nothing is left to luck, only an event wakes a cluster, whatever the timeout" (
+  seed: u32,
+) {
+  var trial = Trial(seed, :small)
+  delay = trial.environment.conditions.max_delay
+  trial.environment.conditions = Conditions { min_delay: delay, max_delay: delay }
+  trial.environment.timeout = trial.rng.between(0, delay + 10)
+  for _ in 0..5 {
+    host = trial.rng.below(trial.fleet.hosts)
+    for event in [trial.random_event(:all), :cut(host), :heal(host)] {
+      for tick in 0..trial.rng.between(1, 25) {
+        trial.checked_tick(if tick == 0 { event } else { none }, :all)
+        if trial.cluster.is_at_rest(trial.environment.conditions) { trial.expect_no_change() }
+      }
+    }
+  }
+}
+
 // What a user would do about one reason. The ceiling and the floor are only where a stall shows,
 // so there's nothing to do about those.
 fn Trial.remedies(self, reason: Str) -> List<Event> {
