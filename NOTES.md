@@ -46,6 +46,9 @@ may be unavailable, or 0.
 - The simulator calls a stall when only another event, or a host going silent by bad luck, could
   change anything, so a slow release isn't one. The reasons come from what the controller knows. A
   run goes on after a stall if events remain.
-- If the first version is broken or doesn't fit, the run starts stalled.
+- The first version is deployed on a perfect network before the clock starts, and `patience` doesn't
+  cover that. If it's broken or doesn't fit, the run starts stalled.
+- Delays begin at tick 0, so with a timeout that's shorter than the delay, every host starts by going
+  silent.
 - Events in the same tick happen in the order that they're written, before anything else in that tick.
 - A cut loses the messages that are on their way. The controller itself never crashes.

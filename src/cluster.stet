@@ -162,14 +162,26 @@ fn Site.cut(edit self) {
   @reports.packets.clear()
 }
 
+// Whether an up-to-date report could arrive within this many ticks. After a cut, it may be that
+// none is on its way yet, and the next is only sent in the coming tick.
+fn Site.can_report_within(self, ticks: Int, conditions: Conditions) -> Bool {
+  1 + conditions.min_delay <= ticks or @reports.packets.any(packet => {
+    packet.ticks_left <= ticks and packet.message.revision == @host.revision
+  })
+}
+
 // Whether the host has stopped changing, and its ledger has all the news that it will get.
-fn Site.is_at_rest(self, ledger: Ledger, conditions: Conditions) -> Bool {
+fn Site.is_at_rest(self, ledger: Ledger, environment: Environment) -> Bool {
+  Environment { conditions, timeout, .. } = environment
   if not @host.is_idle() { return false }
   if @is_cut or not @host.is_up or conditions.loss == 100 {
     return ledger.is_silent and @reports.packets.is_empty()
   }
 
-  ledger.revision == @host.revision and not ledger.is_silent and not ledger.is_waiting()
+  ledger.revision == @host.revision
+    and not ledger.is_silent
+    and not ledger.is_waiting()
+    and @can_report_within(ledger.ticks_until_silent(timeout), conditions)
 }
 
 pub type Cluster {
@@ -358,9 +370,9 @@ pub fn Cluster.apply(edit self, event: Event) {
 }
 
 // Whether, just after a tick, there's nothing left to wait for but another event.
-pub fn Cluster.is_at_rest(self, conditions: Conditions) -> Bool {
+pub fn Cluster.is_at_rest(self, environment: Environment) -> Bool {
   for host, site in @sites {
-    if not site.is_at_rest(@controller.ledgers[host], conditions) { return false }
+    if not site.is_at_rest(@controller.ledgers[host], environment) { return false }
   }
 
   true

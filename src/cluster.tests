@@ -146,7 +146,7 @@ fn Trial.stir(edit self, faults: Faults) {
 fn Trial.settle(edit self, faults: Faults) {
   for _ in 0..2000 {
     @checked_tick(none, faults)
-    if @cluster.is_at_rest(@environment.conditions) { return }
+    if @cluster.is_at_rest(@environment) { return }
   }
 
   panic("the cluster never came to rest")
@@ -228,7 +228,7 @@ fn Trial.expect_no_change(self) {
     expect later.tick(@environment).is_empty()
     expect later.instances() == instances
     expect later.controller.ledgers.map(ledger => ledger.is_silent) == silences
-    expect later.is_at_rest(@environment.conditions)
+    expect later.is_at_rest(@environment)
   }
 }
 
@@ -244,7 +244,7 @@ test "where nothing is left to luck, only an event wakes a cluster, whatever the
     for event in [trial.random_event(:all), :cut(host), :heal(host)] {
       for tick in 0..trial.rng.between(1, 25) {
         trial.checked_tick(if tick == 0 { event } else { none }, :all)
-        if trial.cluster.is_at_rest(trial.environment.conditions) { trial.expect_no_change() }
+        if trial.cluster.is_at_rest(trial.environment) { trial.expect_no_change() }
       }
     }
   }
@@ -328,6 +328,20 @@ test "a cut loses the messages on their way in both directions, even if it's hea
   expect ticks_after_cut(12, cluster => cluster.controller.known_ready() == 1) == 6
 }
 
+test "a healed host is at rest just if its next report can come in time" {
+  environment = Environment { conditions: Conditions { min_delay: 5, max_delay: 5 }, timeout: 8 }
+  var cluster = Cluster("v1", Limits { desired: 0, surge: 0, unavailable: 0 }, 1, none, 1)
+  for _ in 0..20 { _ = cluster.tick(environment) }
+  ticks_cut = each(0..8)
+  cluster.apply(:cut(0))
+  for _ in 0..ticks_cut { _ = cluster.tick(environment) }
+  cluster.apply(:heal(0))
+  _ = cluster.tick(environment)
+
+  // There's no report for as long as the cut lasted, and for 5 ticks more.
+  expect cluster.is_at_rest(environment) == (ticks_cut + 5 <= 8)
+}
+
 test "a crashed host isn't at rest while its last report is on its way" {
   environment = Environment { conditions: Conditions { min_delay: 9, max_delay: 9 }, timeout: 2 }
   var cluster = Cluster("v1", Limits { desired: 0, surge: 0, unavailable: 0 }, 1, none, 1)
@@ -337,6 +351,6 @@ test "a crashed host isn't at rest while its last report is on its way" {
   // It goes silent, is brought back by that report in the 9th tick, and is silent again 6 later.
   for tick in 1..=15 {
     _ = cluster.tick(environment)
-    expect cluster.is_at_rest(environment.conditions) == (tick == 15)
+    expect cluster.is_at_rest(environment) == (tick == 15)
   }
 }

@@ -142,11 +142,16 @@ pub fn Ledger.receive(edit self, report: Report) {
   }
 }
 
-// Lets one tick pass. A host first counts as silent after more than `timeout` ticks with no report.
+// If no report comes. A host first counts as silent after more than `timeout` ticks without one.
+pub fn Ledger.ticks_until_silent(self, timeout: Int) -> Int {
+  (timeout + 1) * @leeway - @quiet_ticks
+}
+
+// Lets one tick pass.
 pub fn Ledger.tick(edit self, timeout: Int) {
   @quiet_ticks += 1
   @was_silent = @is_silent
-  @is_silent = @quiet_ticks >= (timeout + 1) * @leeway
+  @is_silent = @ticks_until_silent(timeout) <= 0
 }
 
 pub fn Ledger.count_ready(self) -> Int { @entries.count((_, entry) => entry.state == :ready) }

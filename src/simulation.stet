@@ -1,7 +1,6 @@
 // Plays a scenario on a cluster, and keeps a row for each tick in which something happened.
 import ./cluster { Cluster, Environment, NothingToRollBack }
 import ./controller { Action, Controller }
-import ./network { Conditions }
 import ./scenario { Scenario, Scheduled, host_name }
 import ./stall
 import ./timeline { Counts, Row }
@@ -21,7 +20,7 @@ fn warmed_up(scenario: Scenario) -> Cluster {
     Cluster(scenario.versions[0], scenario.limits, scenario.hosts, scenario.capacity, scenario.seed)
   loop {
     _ = cluster.tick(environment)
-    if cluster.is_at_rest(environment.conditions) { return cluster }
+    if cluster.is_at_rest(environment) { return cluster }
   }
 }
 
@@ -49,8 +48,8 @@ fn tick_with_notes(edit cluster: Cluster, environment: Environment) -> List<Text
 }
 
 // Returns none while there's still something to wait for.
-fn judge(cluster: Cluster, conditions: Conditions, is_last_tick: Bool = false) -> Outcome? {
-  if not cluster.is_at_rest(conditions) {
+fn judge(cluster: Cluster, environment: Environment, is_last_tick: Bool = false) -> Outcome? {
+  if not cluster.is_at_rest(environment) {
     return if is_last_tick { :out_of_time } else { none }
   }
 
@@ -79,7 +78,7 @@ pub fn run(scenario: Scenario) -> Run uses nothing {
   Scenario { environment, events, versions, .. } = scenario
   last_tick = (events.last()?.tick else 0) + scenario.patience
   var cluster = warmed_up(scenario)
-  var shown = judge(cluster, Conditions {})  // what the latest row says
+  var shown = judge(cluster, Environment {})  // what the latest row says
   start = Row { tick: none, counts: Counts.of(cluster, versions) }
   var rows: List<Row> = [with_outcome(start, shown, cluster.controller)]
   var tick = 0, next_event = 0
@@ -92,7 +91,7 @@ pub fn run(scenario: Scenario) -> Run uses nothing {
 
     notes.append(tick_with_notes(edit cluster, environment))
     counts = Counts.of(cluster, versions)
-    outcome = judge(cluster, environment.conditions, is_last_tick: tick == last_tick)
+    outcome = judge(cluster, environment, is_last_tick: tick == last_tick)
     is_new_outcome = outcome is not none and outcome != shown
     if is_new_outcome or not notes.is_empty() or counts != rows[rows.size - 1].counts {
       rows.push(with_outcome(Row { tick, counts, notes }, outcome, cluster.controller))

@@ -4,6 +4,7 @@ import random
 import ./cluster { Event }
 import ./controller { Limits }
 import ./host { Behavior }
+import ./network { Conditions }
 import ./reasons
 import ./scenario
 import ./timeline
@@ -200,7 +201,7 @@ fn Plan.replay(self) -> (List<Text>, Text) {
   var cluster = Cluster("v1", @limits, @hosts, @capacity, @seed)
   loop {
     _ = cluster.tick(Environment { behaviors: @environment.behaviors })
-    if cluster.is_at_rest(Conditions {}) { break }
+    if cluster.is_at_rest(Environment {}) { break }
   }
 
   var last_columns = @columns(cluster, 0), last_verdict: Text? = verdict_at_rest(cluster, "v1")
@@ -219,9 +220,7 @@ fn Plan.replay(self) -> (List<Text>, Text) {
     notes.append(news(before, cluster.controller, actions))
 
     var verdict: Text? = if tick == last_tick { "out of time" } else { none }
-    if cluster.is_at_rest(@environment.conditions) {
-      verdict = verdict_at_rest(cluster, @wanted(played))
-    }
+    if cluster.is_at_rest(@environment) { verdict = verdict_at_rest(cluster, @wanted(played)) }
 
     columns = @columns(cluster, played)
     is_verdict_news = verdict is not none and verdict != last_verdict
