@@ -218,6 +218,7 @@ pub fn Cluster.new(
 ) -> Cluster {
   claim total_in(result.controller.ledgers) == 0
   claim result.is_unharmed()
+  claim result.controller.limits == limits and result.controller.capacity == capacity
 
   Cluster {
     controller: Controller(version, limits, hosts, capacity),
@@ -350,6 +351,21 @@ pub fn Cluster.tick(edit self, environment: Environment) -> List<Action> {
 pub fn Cluster.apply(edit self, event: Event) {
   claim identical(@controller.ledgers, old @controller.ledgers)
   claim if (old self).is_unharmed() { @is_unharmed() or event is :crash(_) | :sicken(_, _) }
+
+  // The limits that a tick keeps to are the ones that the user last asked for.
+  spec limits = old @controller.limits
+  claim @controller.limits == Limits {
+    desired: if event is :replicas(count) { count } else { limits.desired },
+    surge: if event is :surge(count) { count } else { limits.surge },
+    unavailable: if event is :unavailable(count) { count } else { limits.unavailable },
+  }
+
+  // A fault or its remedy acts on the host that it names, and neither kind stands in for the other.
+  claim every host, site in @sites {
+    was = (old @sites)[host]
+    site.is_cut == (event == :cut(host) or (was.is_cut and event != :heal(host)))
+      and site.host.is_up == (event == :restart(host) or (was.host.is_up and event != :crash(host)))
+  }
 
   match event {
     :release(version) => @controller.release(version)
