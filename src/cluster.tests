@@ -293,6 +293,50 @@ test "a stall's reasons are true of the real hosts, and mending just those ends 
   expect trial.cluster.controller.is_done()
 }
 
+fn arriving<T: Copy>(channel: Channel<T>) -> List<T> {
+  channel.packets.filter(packet => packet.ticks_left == 1).map(packet => packet.message)
+}
+
+test "every message is acted on in the tick that it arrives, however many come at once" (
+  seed: u32,
+) {
+  var trial = Trial(seed, :small)
+  for _ in 0..100 {
+    before = copy trial.cluster
+    trial.checked_tick(none, :no_faults)
+    for index, site in before.sites {
+      ledger = trial.cluster.controller.ledgers[index]
+      known = before.controller.ledgers[index].revision
+      news = arriving(site.reports).map(report => report.revision).filter(number => number >= known)
+      expect ledger.revision == (news.max() else known)
+      expect (ledger.quiet_ticks == 0) == not news.is_empty()
+
+      host = trial.cluster.sites[index].host
+      for orders in arriving(site.orders) {
+        expect host.next_id >= orders.next_id
+        expect host.instances.all((id, instance) => {
+          id >= orders.next_id or orders.wanted.has(id) or instance.status == :stopping
+        })
+      }
+    }
+
+    if trial.rng.chance(0.2) {
+      trial.checked_tick(trial.random_event(:no_faults), :no_faults)
+    }
+  }
+}
+
+test "orders and reports both cross the network that was asked for" {
+  conditions = Conditions { min_delay: 1000, max_delay: 1000, loss: 50, repeats: 50 }
+  var cluster = Cluster("v1", Limits { desired: 1, surge: 0, unavailable: 0 }, 1, none, 1)
+  for _ in 0..1000 { _ = cluster.tick(Environment { conditions, timeout: 2000 }) }
+
+  // One was sent each way in every tick, and none has arrived yet.
+  expect 660 < cluster.sites[0].orders.packets.size < 840
+  expect 660 < cluster.sites[0].reports.packets.size < 840
+  expect not cluster.controller.ledgers[0].is_silent
+}
+
 test "very late reports cause no extra instances" {
   environment = Environment { conditions: Conditions { min_delay: 50, max_delay: 50 } }
   var cluster = Cluster("v1", Limits { desired: 5, surge: 3, unavailable: 0 }, 2, none, 1)
