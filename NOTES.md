@@ -4,12 +4,20 @@
 - **May a host's timeout grow?** With a fixed one, a large fleet on a lossy network always has some
   silent hosts, and a release never finishes, which breaks rule 5. So each time a host comes back
   from silence, it's given twice as long, for the rest of the run. The price is that its next cut or
-  crash is noticed later, and until then its instances still count as known to be ready.
+  crash is noticed later, and until then its instances still count as known to be ready. With
+  `timeout 5`, a crash is noticed in 6 ticks, but in 48 once three cuts have been noticed and healed.
 - **Should unready old instances be kept in case they recover?** The spec's only restraint on a
   retirement is the floor, so they're all retired at once. If every old instance is briefly unready
   during a release of a broken version, nothing is left to recover.
 - **What about a host that never answers again?** Its instances may still be running, so they count
   toward the ceiling until it reports. That can stall a release for good. Nothing writes a host off.
+- **Should a failed instance of the wanted version be replaced?** It isn't, so one `fail` stalls the
+  run until `recover`, which is an exception to rule 5. The controller doesn't tell failed from
+  starting, either, so a shrink may retire one that's starting and keep one that has failed.
+  Replacing them would need a limit on retries, or a broken version would never stall.
+- **How large a run has to be quick?** Counts and ticks up to 1,000,000 are accepted, but 30,000
+  replicas take about 20 seconds to deploy, and a million would take hours. The alternatives are a
+  lower limit, or running totals in the ledgers and reports that carry only what has changed.
 - **What does the ceiling mean just after it's lowered?** Unconfirmed creations that no longer fit
   are withdrawn, but an order that's on its way can still start them. Those that do fit stand, and
   can start while retired ones are still there. So the count can be above the new ceiling for a
