@@ -6,23 +6,6 @@
   from silence, it's given twice as long, for the rest of the run. The price is that its next cut or
   crash is noticed later, and until then its instances still count as known to be ready. With
   `timeout 5`, a crash is noticed in 6 ticks, but in 48 once three cuts have been noticed and healed.
-- **Should unready old instances be kept in case they recover?** The spec's only restraint on a
-  retirement is the floor, so they're all retired at once. If every old instance is briefly unready
-  during a release of a broken version, nothing is left to recover.
-- **What about a host that never answers again?** Its instances may still be running, so they count
-  toward the ceiling until it reports. That can stall a release for good. Nothing writes a host off.
-- **Should a failed instance of the wanted version be replaced?** It isn't, so one `fail` stalls the
-  run until `recover`, which is an exception to rule 5. The controller doesn't tell failed from
-  starting, either, so a shrink may retire one that's starting and keep one that has failed.
-  Replacing them would need a limit on retries, or a broken version would never stall.
-- **How large a run has to be quick?** Counts and ticks up to 1,000,000 are accepted, but 30,000
-  replicas take about 20 seconds to deploy, and a million would take hours. The alternatives are a
-  lower limit, or running totals in the ledgers and reports that carry only what has changed.
-- **What does the ceiling mean just after it's lowered?** Unconfirmed creations that no longer fit
-  are withdrawn, but an order that's on its way can still start them. Those that do fit stand, and
-  can start while retired ones are still there. So the count can be above the new ceiling for a
-  while, and can even rise. No more are ordered until it's below it again. The alternative is to
-  withdraw every unconfirmed creation, which would throw away instances that may be serving.
 
 ## Rules that must always hold
 The ceiling is the desired count plus the surge. The floor is the desired count less the number that
@@ -33,7 +16,7 @@ may be unavailable, or 0.
 3. No healthy instance is retired while an unready old one is left.
 4. An instance that has gone never comes back.
 5. If the hosts can be reached and have room, my version works and my limits allow a swap, I end up
-   with exactly the count and version that I last asked for.
+   with exactly the count and version that I last asked for, once any failed instance has recovered.
 6. If a release stops short, I'm told why.
 7. The same scenario and seed always print the same thing.
 
@@ -41,12 +24,18 @@ may be unavailable, or 0.
 - Every version but the one that's wanted now is old. The controller retires unready old instances,
   then healthy old ones, then any surplus of the wanted version, unready first.
 - An unconfirmed or starting instance is unready. A retirement is never taken back, even by a rollback.
-- An unready instance of the wanted version isn't replaced. It stalls the release, and nothing rolls
-  back by itself.
+- Unready old instances are all retired at once, even if that leaves nothing to recover.
+- An unready instance of the wanted version isn't replaced, even if it has failed. It stalls the
+  release, and nothing rolls back by itself.
+- When the ceiling is lowered, unconfirmed creations that no longer fit are withdrawn, though an order
+  that's on its way can still start them. Those that fit stand, and can start while retired ones are
+  still there. So the count can be above the new ceiling for a while, and can even rise. No more are
+  ordered until it's below it again.
 - A silent host's instances aren't known to be ready, and only its unready old ones are retired,
   and unconfirmed ones that don't fit under a lowered ceiling. Those of the wanted version are
   replaced elsewhere, as far as the ceiling allows.
-- A run isn't done while a silent host has instances counted, even if they've all been replaced.
+- A host that never answers keeps its instances counted, for good. A run isn't done while a silent
+  host has any, even if they've all been replaced.
 - A new instance goes to the host with the fewest. Instances are never moved just to even them out.
 - Surge and unavailable may both be 0. A release then stalls, and says so.
 - Releasing the version that's already wanted does nothing. A rollback with no release to undo is bad
@@ -60,3 +49,4 @@ may be unavailable, or 0.
   silent.
 - Events in the same tick happen in the order that they're written, before anything else in that tick.
 - A cut loses the messages that are on their way. The controller itself never crashes.
+- Counts and ticks up to 1,000,000 are accepted, however long the run would take.
