@@ -71,3 +71,52 @@ test "a reader that goes away ends the tool with 141" with scenarios {
     expect process.wait_for_exit(1m) == 141
   })
 }
+
+fn expect_table(input: Str, expected: Str, exit_code: u8) {
+  with_tool(() => {
+    expect run_command("", input: input) == CommandResult { exit_code, stdout: "{expected}\n" }
+  })
+}
+
+test "a crash long after two healed cuts is noticed in the usual time" with scenarios {
+  input = """
+    running v1
+    replicas 6
+    surge 0
+    unavailable 1
+    timeout 10
+    at 10 cut h3
+    at 30 heal h3
+    at 100 cut h3
+    at 130 heal h3
+    at 5000 crash h3
+    at 5020 release v2
+    """
+
+  expected = """
+     tick   v1  v2  ready  known  floor  total  counted  ceiling
+    start  6/6   .      6      6      5      6        6        6  done
+       10  6/6   .      6      6      5      6        6        6  cut h3
+       20  6/6   .      6      4      5      6        6        6  h3 is silent, stalled
+           - h3 is silent, with 2 instances counted but not known to be ready
+           - can't create 2 more of v1: 6 counted, and the ceiling is 6
+       30  6/6   .      6      4      5      6        6        6  heal h3
+       31  6/6   .      6      6      5      6        6        6  h3 is back, done
+      100  6/6   .      6      6      5      6        6        6  cut h3
+      121  6/6   .      6      4      5      6        6        6  h3 is silent, stalled
+           - h3 is silent, with 2 instances counted but not known to be ready
+           - can't create 2 more of v1: 6 counted, and the ceiling is 6
+      130  6/6   .      6      4      5      6        6        6  heal h3
+      131  6/6   .      6      6      5      6        6        6  h3 is back, done
+     5000  4/4   .      4      6      5      4        6        6  crash h3
+     5011  4/4   .      4      4      5      4        6        6  h3 is silent, stalled
+           - h3 is silent, with 2 instances counted but not known to be ready
+           - can't create 2 more of v1: 6 counted, and the ceiling is 6
+     5020  4/4   .      4      4      5      4        6        6  release v2, stalled
+           - h3 is silent, with 2 instances counted but not known to be ready
+           - can't create 6 more of v2: 6 counted, and the ceiling is 6
+           - can't retire 4 old instances: 4 known ready, and the floor is 5
+    """
+
+  expect_table(input, expected, exit_code: 1)
+}
