@@ -326,6 +326,53 @@ test "every message is acted on in the tick that it arrives, however many come a
   }
 }
 
+// A plain model of when a host is silent, which goes by the ticks at which its reports arrive.
+type Watch { usual_wait: Int, wait: Int, last_report: Int = 0, last_late_report: Int = 0 }
+
+fn Watch.is_silent_at(self, tick: Int) -> Bool { tick - @last_report >= @wait }
+
+fn Watch.note_report(edit self, tick: Int) {
+  if @is_silent_at(tick - 1) { @wait *= 2 }
+  if tick - @last_report > @usual_wait {
+    @last_late_report = tick
+  } else if tick - @last_late_report >= 1000 {
+    @wait = @usual_wait
+  }
+
+  @last_report = tick
+}
+
+test "a host is silent just when the times of its reports say so, over a long run" (seed: u32) {
+  set_time_limit(120s)
+  var rng = random.new(seed), tick = 0
+  var cluster = Cluster("v1", Limits { desired: 1, surge: 0, unavailable: 0 }, 1, none, seed)
+  timeout = rng.below(8)
+  var watch = Watch { usual_wait: timeout + 1, wait: timeout + 1 }
+  rough = Conditions { max_delay: 6, loss: 20, repeats: 30 }
+  for _ in 0..6 {
+    conditions = if rng.chance(0.3) { rough } else { Conditions {} }
+
+    // These lengths are near those that make a report late, a host silent or a wait shrink.
+    ticks_cut = [watch.usual_wait, watch.wait][rng.below(2)] + rng.between(-3, 3)
+    ticks_healed = [10, 500, 1000, 1000][rng.below(4)] + rng.below(5)
+    for (event, ticks) in [(Event.cut(0), ticks_cut), (Event.heal(0), ticks_healed)] {
+      cluster.apply(event)
+      for _ in 0..ticks {
+        // The host has to keep changing, or no report would be out of date.
+        cluster.apply(:replicas(rng.below(2)))
+        tick += 1
+        known = cluster.controller.ledgers[0].revision
+        if arriving(cluster.sites[0].reports).any(report => report.revision >= known) {
+          watch.note_report(tick)
+        }
+
+        _ = cluster.tick(Environment { conditions, timeout })
+        expect cluster.controller.ledgers[0].is_silent == watch.is_silent_at(tick)
+      }
+    }
+  }
+}
+
 test "orders and reports both cross the network that was asked for" {
   conditions = Conditions { min_delay: 1000, max_delay: 1000, loss: 50, repeats: 50 }
   var cluster = Cluster("v1", Limits { desired: 1, surge: 0, unavailable: 0 }, 1, none, 1)
