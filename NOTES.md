@@ -1,11 +1,7 @@
 # Notes
 
 ## Open questions
-- **May a host's timeout grow?** With a fixed one, a large fleet on a lossy network always has some
-  silent hosts, and a release never finishes, which breaks rule 5. So each time a host comes back
-  from silence, it's given twice as long, for the rest of the run. The price is that its next cut or
-  crash is noticed later, and until then its instances still count as known to be ready. With
-  `timeout 5`, a crash is noticed in 6 ticks, but in 48 once three cuts have been noticed and healed.
+None.
 
 ## Rules that must always hold
 The ceiling is the desired count plus the surge. The floor is the desired count less the number that
@@ -17,8 +13,11 @@ may be unavailable, or 0.
 4. An instance that has gone never comes back.
 5. If the hosts can be reached and have room, my version works and my limits allow a swap, I end up
    with exactly the count and version that I last asked for, once any failed instance has recovered.
+   A very large, lossy fleet may need a longer `timeout` for that.
 6. If a release stops short, I'm told why.
 7. The same scenario and seed always print the same thing.
+8. A host that has reported for 1,000 ticks with no late report goes silent after exactly the usual
+   wait, whatever happened to it before.
 
 ## Other rules
 - Every version but the one that's wanted now is old. The controller retires unready old instances,

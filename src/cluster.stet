@@ -15,7 +15,7 @@ import ./protocol { Orders, Report, Version }
 pub data Environment {
   conditions: Conditions = Conditions {},
   behaviors: Map<Version, Behavior> = Map(),
-  timeout: Int = 10,  // ticks with no report before a host first counts as silent
+  timeout: Int = 10,  // ticks with no report before a host usually counts as silent
 }
 
 // What the user does, and what goes wrong. Hosts are numbered from 0.

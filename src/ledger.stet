@@ -2,6 +2,9 @@
 // out only when the host reports it gone, so the ledger never has fewer than the host does.
 import ./protocol { Orders, Report, Status, Version }
 
+// After this many ticks with no late report, a host goes back to the usual wait.
+const ticks_to_forgive = 1000
+
 pub type State =
   | unconfirmed  // ordered, but not yet in a report
   | unready
@@ -18,6 +21,7 @@ pub type Ledger {
   pub readonly is_silent: Bool = false,  // If so, the last report is too old to rely on.
   was_silent: Bool = false,              // when this tick began
   leeway: Int = 1,                       // how many times the usual wait this host is given
+  punctual_ticks: Int = 0,               // since a report was last late or overdue
   pub readonly newest: ProofOnly<Report> =
     proof_only(Report { revision: 0, next_id: 0, statuses: Map() }),
 }
@@ -29,6 +33,12 @@ pub type Ledger {
   claim every id, entry in @entries {
     entry.state == :retiring or (entry.state == :ready) == @newest.shows_ready(id)
   }
+
+  claim @quiet_ticks >= 0
+  claim if @has_been_punctual() { @leeway == 1 }
+
+// Whether the latest report came 1,000 ticks or more after the last late one.
+spec fn Ledger.has_been_punctual(self) -> Bool { @punctual_ticks - @quiet_ticks >= 1000 }
 
 // The instances that were reported ready and haven't been retired, for claims.
 pub spec fn confirmed_on(ledger: Ledger) -> Int {
@@ -116,8 +126,10 @@ table state_after(state: State, reported: Status?) -> State {
 
 // A host that comes back is given twice as long the next time. With a fixed timeout, a large fleet
 // on a lossy network always has some silent hosts, and their instances are replaced without end.
+// But a long wait hides a crash, so it only lasts while the host's reports are sometimes late.
 fn Ledger.note_contact(edit self) {
   if @was_silent { @leeway *= 2 }
+  if @punctual_ticks >= ticks_to_forgive { @leeway = 1 }
   @quiet_ticks = 0
   @is_silent = false
   @was_silent = false
@@ -142,14 +154,22 @@ pub fn Ledger.receive(edit self, report: Report) {
   }
 }
 
-// If no report comes. A host first counts as silent after more than `timeout` ticks without one.
+// A host usually counts as silent after more than `timeout` ticks without a report.
+fn usual_wait(timeout: Int) -> Int { timeout + 1 }
+
+// If no report comes.
 pub fn Ledger.ticks_until_silent(self, timeout: Int) -> Int {
-  (timeout + 1) * @leeway - @quiet_ticks
+  usual_wait(timeout) * @leeway - @quiet_ticks
 }
 
 // Lets one tick pass.
 pub fn Ledger.tick(edit self, timeout: Int) {
+  // A punctual host goes silent after exactly the usual wait, whatever happened to it before.
+  claim if (old self).has_been_punctual() { @is_silent == (@quiet_ticks > timeout) }
+
   @quiet_ticks += 1
+  is_next_report_late = @quiet_ticks > usual_wait(timeout)
+  @punctual_ticks = if is_next_report_late { 0 } else { @punctual_ticks + 1 }
   @was_silent = @is_silent
   @is_silent = @ticks_until_silent(timeout) <= 0
 }

@@ -92,3 +92,38 @@ test "a report that was overtaken doesn't end a silence" {
   ledger.receive(report(2, 0, []))
   expect ledger.is_silent
 }
+
+// A ledger whose wait has doubled this many times, the last of them just now.
+fn back_from_silences(silences: Int, timeout: Int) -> Ledger {
+  var ledger = Ledger()
+  for _ in 0..silences {
+    _ = ledger.wait_for_silence(timeout)
+    ledger.tick(timeout)
+    ledger.receive(report(1, 0, []))
+  }
+
+  ledger
+}
+
+test "1,000 ticks of reports that are only just in time undo any number of doublings" {
+  timeout = each(0, 4, 999)
+  var ledger = back_from_silences(each(1, 5), timeout)
+  for tick in 1..=1000 {
+    ledger.tick(timeout)
+    if tick % (timeout + 1) == 0 { ledger.receive(report(1, 0, [])) }
+  }
+
+  expect ledger.wait_for_silence(timeout) == timeout + 1
+}
+
+test "a wait isn't shortened by time alone, by overtaken reports or by a late one" {
+  var ledger = back_from_silences(4, 99)
+  for _ in 0..1200 {
+    ledger.tick(99)
+    ledger.receive(report(0, 0, []))
+  }
+
+  expect ledger.ticks_until_silent(99) == 400
+  for _ in 0..2 { ledger.receive(report(1, 0, [])) }
+  expect ledger.wait_for_silence(99) == 1600
+}

@@ -120,3 +120,109 @@ test "a crash long after two healed cuts is noticed in the usual time" with scen
 
   expect_table(input, expected, exit_code: 1)
 }
+
+test "a wait is still doubled 999 ticks after a late report" with scenarios {
+  input = """
+    running v1
+    replicas 2
+    surge 0
+    hosts 2
+    timeout 10
+    at 10 cut h2
+    at 30 heal h2
+    at 1031 cut h2
+    """
+
+  expected = """
+     tick   v1  ready  known  floor  total  counted  ceiling
+    start  2/2      2      2      2      2        2        2  done
+       10  2/2      2      2      2      2        2        2  cut h2
+       20  2/2      2      1      2      2        2        2  h2 is silent, stalled
+           - h2 is silent, with 1 instance counted but not known to be ready
+           - can't create 1 more of v1: 2 counted, and the ceiling is 2
+       30  2/2      2      1      2      2        2        2  heal h2
+       31  2/2      2      2      2      2        2        2  h2 is back, done
+     1031  2/2      2      2      2      2        2        2  cut h2
+     1052  2/2      2      1      2      2        2        2  h2 is silent, stalled
+           - h2 is silent, with 1 instance counted but not known to be ready
+           - can't create 1 more of v1: 2 counted, and the ceiling is 2
+    """
+
+  expect_table(input, expected, exit_code: 1)
+}
+
+test "a wait shrinks 1,000 ticks after a late report, and doubles from there" with scenarios {
+  input = """
+    running v1
+    replicas 2
+    surge 0
+    hosts 2
+    timeout 10
+    at 10 cut h2
+    at 30 heal h2
+    at 500 cut h2
+    at 509 heal h2
+    at 1032 cut h2
+    at 1050 heal h2
+    at 1100 cut h2
+    """
+
+  expected = """
+     tick   v1  ready  known  floor  total  counted  ceiling
+    start  2/2      2      2      2      2        2        2  done
+       10  2/2      2      2      2      2        2        2  cut h2
+       20  2/2      2      1      2      2        2        2  h2 is silent, stalled
+           - h2 is silent, with 1 instance counted but not known to be ready
+           - can't create 1 more of v1: 2 counted, and the ceiling is 2
+       30  2/2      2      1      2      2        2        2  heal h2
+       31  2/2      2      2      2      2        2        2  h2 is back, done
+      500  2/2      2      2      2      2        2        2  cut h2
+      509  2/2      2      2      2      2        2        2  heal h2, done
+     1032  2/2      2      2      2      2        2        2  cut h2
+     1042  2/2      2      1      2      2        2        2  h2 is silent, stalled
+           - h2 is silent, with 1 instance counted but not known to be ready
+           - can't create 1 more of v1: 2 counted, and the ceiling is 2
+     1050  2/2      2      1      2      2        2        2  heal h2
+     1051  2/2      2      2      2      2        2        2  h2 is back, done
+     1100  2/2      2      2      2      2        2        2  cut h2
+     1121  2/2      2      1      2      2        2        2  h2 is silent, stalled
+           - h2 is silent, with 1 instance counted but not known to be ready
+           - can't create 1 more of v1: 2 counted, and the ceiling is 2
+    """
+
+  expect_table(input, expected, exit_code: 1)
+}
+
+test "a late report keeps a wait long, even if the host didn't go silent" with scenarios {
+  input = """
+    running v1
+    replicas 2
+    surge 0
+    hosts 2
+    timeout 10
+    at 10 cut h2
+    at 30 heal h2
+    at 500 cut h2
+    at 510 heal h2
+    at 1032 cut h2
+    """
+
+  expected = """
+     tick   v1  ready  known  floor  total  counted  ceiling
+    start  2/2      2      2      2      2        2        2  done
+       10  2/2      2      2      2      2        2        2  cut h2
+       20  2/2      2      1      2      2        2        2  h2 is silent, stalled
+           - h2 is silent, with 1 instance counted but not known to be ready
+           - can't create 1 more of v1: 2 counted, and the ceiling is 2
+       30  2/2      2      1      2      2        2        2  heal h2
+       31  2/2      2      2      2      2        2        2  h2 is back, done
+      500  2/2      2      2      2      2        2        2  cut h2
+      510  2/2      2      2      2      2        2        2  heal h2, done
+     1032  2/2      2      2      2      2        2        2  cut h2
+     1053  2/2      2      1      2      2        2        2  h2 is silent, stalled
+           - h2 is silent, with 1 instance counted but not known to be ready
+           - can't create 1 more of v1: 2 counted, and the ceiling is 2
+    """
+
+  expect_table(input, expected, exit_code: 1)
+}

@@ -295,3 +295,10 @@ test "a host that comes back doesn't start what was ordered under a higher ceili
   expect later.map(row => row.counts.versions[0].total).max() is some(most) and most <= 3
   expect outcome == :done
 }
+
+test "a wait that shrinks prints nothing, and keeps no run going" {
+  healed = "running v1\nreplicas 3\nsurge 0\nat 10 cut h2\nat 30 heal h2\n"
+  (lines, _) = printed(healed)
+  expect lines.last() == "31 3/3 3 3 3 3 3 3 h2 is back, done"
+  expect printed(healed + "at 2000 surge 0").0 == lines + ["2000 3/3 3 3 3 3 3 3 surge 0, done"]
+}
