@@ -4,7 +4,7 @@ part cluster_lemmas
 import random
 import ./controller {
   Action, Controller, Count, Limits, confirmed_in, creations_fit, fits, has_no_unready_old,
-  have_no_news, keep_all_of, keep_floor, ready_in, retire_none, total_in,
+  have_no_news, keep_all_of, keep_floor, ready_in, retire_failed_first, retire_none, total_in,
 }
 import ./host { Behavior, Host }
 import ./ledger { Ledger, confirmed_on }
@@ -323,6 +323,10 @@ pub fn Cluster.tick(edit self, environment: Environment) -> List<Action> {
 
   // No unready old instance is left, so none outlasts a healthy one.
   claim has_no_unready_old(@controller.ledgers, @controller.version)
+
+  // No starting or unconfirmed instance of the wanted version is retired while one that an
+  // answering host last reported as failed is kept.
+  claim retire_failed_first(@controller.ledgers, old @controller.ledgers, @controller.version)
 
   // The controller leaves nothing undone that it could do, which is what `stall.explain` needs.
   claim @controller.has_ordered_all()

@@ -102,6 +102,18 @@ pub spec fn keep_floor(ledgers: [Ledger], earlier: [Ledger], limits: Limits) -> 
   }
 }
 
+// If a starting or unconfirmed instance of this version has been retired since then, so has every
+// instance that an answering host last reported as failed.
+pub spec fn retire_failed_first(ledgers: [Ledger], earlier: [Ledger], version: Str) -> Bool {
+  ledgers.size == earlier.size and every host, ledger in ledgers {
+    ledger.spares_starting_since(earlier[host], version) or keep_no_failed(ledgers)
+  }
+}
+
+spec fn keep_no_failed(ledgers: [Ledger]) -> Bool {
+  every ledger in ledgers { ledger.is_silent or ledger.keeps_no_failed() }
+}
+
 // Every instance that's counted is of the wanted version, and is known to be ready.
 pub spec fn Controller.has_only_ready_new(self) -> Bool {
   every ledger in @ledgers {
@@ -273,6 +285,8 @@ pub fn Controller.step(edit self) -> Action? {
     has_no_unready_old(old @ledgers, @version)
   }
 
+  claim retire_failed_first(@ledgers, old @ledgers, @version)
+
   if @group_to_shrink() is some(group) { return :retire(@retire_one(group)) }
   if @count_new() >= @limits.desired or @counted() >= @limits.ceiling() { return none }
 
@@ -290,6 +304,7 @@ pub fn Controller.reconcile(edit self) -> List<Action> {
   claim ready_in(@ledgers) >= min(ready_in(old @ledgers), @limits.desired - @limits.unavailable)
   claim keep_floor(@ledgers, old @ledgers, @limits)
   claim has_no_unready_old(@ledgers, @version)
+  claim retire_failed_first(@ledgers, old @ledgers, @version)
   claim @has_ordered_all()
 
   var actions = List<Action>()

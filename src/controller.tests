@@ -1,3 +1,4 @@
+import random
 import ./protocol { Status }
 
 // Has every host report that it carried out its orders, and that only `failing` versions aren't
@@ -148,4 +149,42 @@ test "a controller that hears from nobody retires nothing healthy" {
   controller.tick(0)
   controller.release("v2")
   expect controller.wave() == ""
+}
+
+// An instance, and what its host last said of it, if anything.
+data Placed { host: Size, id: Int, status: Status? }
+
+test "a shrink takes failed instances first, by the fullest host, the lowest and then the newest" (
+  seed: u32,
+) {
+  var rng = random.new(seed), unready = List<Placed>()
+  var controller = Controller("v1", Limits { desired: 0, surge: 1, unavailable: 0 }, 3, none)
+  for host in 0..3 {
+    confirmed = rng.below(5)
+    var statuses = Map<Int, Status>()
+    for id in 0..confirmed + rng.below(2) {
+      controller.ledgers[host].create("v1")
+      if id < confirmed {
+        statuses[id] = [Status.starting, :ready, :failing][rng.below(3)]
+      }
+
+      if statuses.get(id) != :ready { unready.push(Placed { host, id, status: statuses.get(id) }) }
+    }
+
+    controller.receive(host, Report { revision: 1, next_id: confirmed, statuses })
+  }
+
+  controller.limits.desired = controller.counted()
+  while not unready.is_empty() {
+    failed = unready.filter(placed => placed.status == :failing)
+    kind = if failed.is_empty() { unready } else { failed }
+    next = kind.sorted_by(placed => {
+      (-kind.count(other => other.host == placed.host), placed.host, -placed.id)
+    })[0]
+
+    controller.limits.desired -= 1
+    expect controller.wave() == "-v1"
+    expect controller.ledgers[next.host].entries[next.id].state == :retiring
+    unready.retain(placed => placed != next)
+  }
 }

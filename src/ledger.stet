@@ -86,6 +86,18 @@ pub spec fn Ledger.spares_ready_since(self, earlier: Ledger) -> Bool {
   }
 }
 
+// No instance of this version that's starting or unconfirmed has been retired since then.
+pub spec fn Ledger.spares_starting_since(self, earlier: Ledger, version: Str) -> Bool {
+  every id, entry in @entries {
+    is_starting = @newest.statuses.get(id) is none | some(:starting)
+    not (entry.state == :retiring and earlier.wants(id) and entry.version == version and is_starting)
+  }
+}
+
+pub spec fn Ledger.keeps_no_failed(self) -> Bool {
+  every id, entry in @entries { entry.state == :retiring or not @newest.shows_failed(id) }
+}
+
 // Only creations and retirements have happened since then.
 pub spec fn Ledger.has_no_news_since(self, earlier: Ledger) -> Bool {
   identical(@newest, earlier.newest)

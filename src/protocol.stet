@@ -24,6 +24,7 @@ pub data Report {
 }
 
 pub spec fn Report.shows_ready(self, id: Int) -> Bool { @statuses.get(id) == :ready }
+pub spec fn Report.shows_failed(self, id: Int) -> Bool { @statuses.get(id) == :failing }
 
 pub spec fn Report.lists_only_below(self, limit: Int) -> Bool {
   every id, _ in @statuses { id < limit }
