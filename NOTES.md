@@ -18,11 +18,17 @@ may be unavailable, or 0.
 7. The same scenario and seed always print the same thing.
 8. A host that has reported for 1,000 ticks with no late report goes silent after exactly the usual
    wait, whatever happened to it before.
+9. No starting or unconfirmed instance of my version is retired while one that an answering host last
+   reported as failed is kept.
 
 ## Other rules
 - Every version but the one that's wanted now is old. The controller retires unready old instances,
-  then healthy old ones, then any surplus of the wanted version, unready first.
-- An unconfirmed or starting instance is unready. A retirement is never taken back, even by a rollback.
+  then healthy old ones, then any surplus of the wanted version: failed first, then starting or
+  unconfirmed, then ready. Within a kind, it takes the host with the most of that kind, then the
+  lowest-numbered, and its newest.
+- An unconfirmed, starting or failed instance is unready. A broken version's instance has failed once
+  its startup is over. One that's reported as starting after `recover` no longer counts as failed.
+- A retirement is never taken back, even by a rollback.
 - Unready old instances are all retired at once, even if that leaves nothing to recover.
 - An unready instance of the wanted version isn't replaced, even if it has failed. It stalls the
   release, and nothing rolls back by itself.

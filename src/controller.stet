@@ -15,7 +15,8 @@ pub fn Limits.floor(self) -> Int { max(@desired - @unavailable, 0) }
 pub type Group =
   | unready_old
   | ready_old
-  | unready_new
+  | failed_new
+  | starting_new  // or unconfirmed, on a host that's answering
   | ready_new
   | stranded_new  // ordered on a host that went silent without confirming it
   | unknown
@@ -24,13 +25,14 @@ pub type Group =
 // A silent host's healthy instances are neither relied on nor retired. If they were taken for
 // unready, a controller that was cut off from every host would retire the whole service.
 table group_of(state: ledger.State, is_new: Bool, is_silent: Bool) -> Group {
-  :retiring                | _     | _    => :retiring
-  :unconfirmed or :unready | false | _    => :unready_old
-  :unconfirmed             | true  | true => :stranded_new
-  _                        | _     | true => :unknown
-  :ready                   | false | _    => :ready_old
-  :ready                   | true  | _    => :ready_new
-  _                        | _     | _    => :unready_new
+  :retiring                            | _     | _    => :retiring
+  :unconfirmed or :starting or :failed | false | _    => :unready_old
+  :unconfirmed                         | true  | true => :stranded_new
+  _                                    | _     | true => :unknown
+  :ready                               | false | _    => :ready_old
+  :ready                               | true  | _    => :ready_new
+  :failed                              | true  | _    => :failed_new
+  _                                    | _     | _    => :starting_new
 }
 
 pub type Action = create(Version) | retire(Version)
@@ -206,8 +208,10 @@ pub fn Controller.count(self, group: Group) -> Int {
   @ledgers.sum(ledger => @count_on(ledger, group))
 }
 
+pub fn Controller.count_unready_new(self) -> Int { @count(:failed_new) + @count(:starting_new) }
+
 // This leaves out those on silent hosts, so they're replaced as far as the ceiling allows.
-pub fn Controller.count_new(self) -> Int { @count(:ready_new) + @count(:unready_new) }
+pub fn Controller.count_new(self) -> Int { @count(:ready_new) + @count_unready_new() }
 
 pub fn Controller.is_done(self) -> Bool {
   claim result == (@has_only_ready_new() and total_in(@ledgers) == @limits.desired)
@@ -227,6 +231,7 @@ fn Controller.group_to_shrink(self) -> Group? {
   claim result != :unknown
   claim if result is none { creations_fit(@ledgers, @limits) }
   claim result == :unready_old or has_no_unready_old(@ledgers, @version)
+  claim if result is some(:starting_new | :stranded_new) { keep_no_failed(@ledgers) }
   claim if result is some(:ready_old | :ready_new) {
     ready_in(@ledgers) > @limits.desired - @limits.unavailable
   }
@@ -239,7 +244,11 @@ fn Controller.group_to_shrink(self) -> Group? {
   // The rest is for when the limits were lowered, or a silent host has come back.
   has_too_many_new = @count_new() > @limits.desired
   stays_over_ceiling = @counted() - @count(:retiring) > @limits.ceiling()
-  if (has_too_many_new or stays_over_ceiling) and @count(:unready_new) > 0 { return :unready_new }
+  if has_too_many_new or stays_over_ceiling {
+    if @count(:failed_new) > 0 { return :failed_new }
+    if @count(:starting_new) > 0 { return :starting_new }
+  }
+
   if stays_over_ceiling and @count(:stranded_new) > 0 { return :stranded_new }
   if has_too_many_new and can_spare_ready { return :ready_new }
   none
@@ -255,6 +264,10 @@ fn Controller.retire_one(edit self, group: Group) -> Version {
   claim group == :unknown or every host, ledger in @ledgers {
     ledger.spares_ready_since((old @ledgers)[host])
       or (not ledger.is_silent and group is :ready_old | :ready_new)
+  }
+
+  claim group is :starting_new | :stranded_new | :unknown or every host, ledger in @ledgers {
+    ledger.spares_starting_since((old @ledgers)[host], @version)
   }
 
   host = @ledgers.find_max_by(ledger => @count_on(ledger, group)) else panic("there are no hosts")
@@ -285,6 +298,7 @@ pub fn Controller.step(edit self) -> Action? {
     has_no_unready_old(old @ledgers, @version)
   }
 
+  // Failed instances go before starting ones.
   claim retire_failed_first(@ledgers, old @ledgers, @version)
 
   if @group_to_shrink() is some(group) { return :retire(@retire_one(group)) }
@@ -308,6 +322,13 @@ pub fn Controller.reconcile(edit self) -> List<Action> {
   claim @has_ordered_all()
 
   var actions = List<Action>()
-  while @step() is some(action) { actions.push(action) }
+  while @step() is some(action) {
+    invariant @version == old @version
+    invariant keep_all_of(@ledgers, old @ledgers) and have_no_news(@ledgers, old @ledgers)
+    invariant retire_failed_first(@ledgers, old @ledgers, @version)
+
+    actions.push(action)
+  }
+
   actions
 }

@@ -144,6 +144,22 @@ test "a lower ceiling withdraws just as many of a silent host's creations as it 
   expect controller.ledgers.map(ledger => ledger.orders().wanted.size) == [2, 0]
 }
 
+test "a lower ceiling takes an answering host's failed instances first, and leaves a silent one's" {
+  var controller = running(surge: 0, unavailable: 0)
+  controller.hear_all(failing: ["v1"])
+  controller.limits.desired = 6
+  expect controller.wave() == "+v1 +v1"
+  controller.ledgers[0].tick(0)
+
+  controller.limits.desired = 4
+  expect controller.wave() == "-v1 -v1"
+  expect controller.ledgers[1].orders().wanted.keys() == [2]
+
+  controller.limits.desired = 0
+  expect controller.wave() == "-v1 -v1"
+  expect controller.ledgers[0].orders().wanted.keys() == [0, 1]
+}
+
 test "a controller that hears from nobody retires nothing healthy" {
   var controller = running(surge: 4, unavailable: 4)
   controller.tick(0)

@@ -7,7 +7,8 @@ const ticks_to_forgive = 1000
 
 pub type State =
   | unconfirmed  // ordered, but not yet in a report
-  | unready
+  | starting
+  | failed
   | ready
   | retiring  // told to stop, but not yet reported gone
 
@@ -32,6 +33,11 @@ pub type Ledger {
   // Until it's retired, an instance is known to be ready just if the newest report says so.
   claim every id, entry in @entries {
     entry.state == :retiring or (entry.state == :ready) == @newest.shows_ready(id)
+  }
+
+  // The same goes for having failed.
+  claim every id, entry in @entries {
+    entry.state == :retiring or (entry.state == :failed) == @newest.shows_failed(id)
   }
 
   claim @quiet_ticks >= 0
@@ -90,7 +96,10 @@ pub spec fn Ledger.spares_ready_since(self, earlier: Ledger) -> Bool {
 pub spec fn Ledger.spares_starting_since(self, earlier: Ledger, version: Str) -> Bool {
   every id, entry in @entries {
     is_starting = @newest.statuses.get(id) is none | some(:starting)
-    not (entry.state == :retiring and earlier.wants(id) and entry.version == version and is_starting)
+    not (entry.state == :retiring
+      and earlier.wants(id)
+      and entry.version == version
+      and is_starting)
   }
 }
 
@@ -102,6 +111,7 @@ pub spec fn Ledger.keeps_no_failed(self) -> Bool {
 pub spec fn Ledger.has_no_news_since(self, earlier: Ledger) -> Bool {
   identical(@newest, earlier.newest)
     and @is_silent == earlier.is_silent
+    and (every id, entry in earlier.entries { @entries.get(id)?.version == entry.version })
     and every id: Int { @allows_for(id) == earlier.allows_for(id) }
 }
 
@@ -130,10 +140,11 @@ pub fn Ledger.retire(edit self, id: Int) {
 }
 
 table state_after(state: State, reported: Status?) -> State {
-  :retiring | _            => :retiring
-  _         | none         => :unconfirmed
-  _         | some(:ready) => :ready
-  _         | _            => :unready
+  :retiring | _              => :retiring
+  _         | none           => :unconfirmed
+  _         | some(:ready)   => :ready
+  _         | some(:failing) => :failed
+  _         | _              => :starting
 }
 
 // A host that comes back is given twice as long the next time. With a fixed timeout, a large fleet
@@ -191,7 +202,7 @@ pub fn Ledger.count_ready(self) -> Int { @entries.count((_, entry) => entry.stat
 // The orders that the host hasn't yet been seen to carry out.
 pub fn Ledger.count_awaited(self) -> Int {
   claim result >= 0
-  claim (result == 0) == every _, entry in @entries { entry.state is :ready | :unready }
+  claim (result == 0) == every _, entry in @entries { entry.state is :starting | :failed | :ready }
 
   @entries.count((_, entry) => entry.state is :unconfirmed | :retiring)
 }

@@ -17,7 +17,7 @@ test "a creation counts, and is ordered again, until the host reports on it" {
   expect ledger.orders() == Orders { next_id: 1, wanted: Map.of_pairs([(0, "v1")]) }
 
   ledger.receive(report(2, 1, [(0, :starting)]))
-  expect ledger.states() == [:unready] and not ledger.is_waiting()
+  expect ledger.states() == [:starting] and not ledger.is_waiting()
   ledger.receive(report(3, 1, [(0, :ready)]))
   expect ledger.states() == [:ready]
 }
@@ -43,7 +43,7 @@ test "a report that was overtaken changes nothing" {
   var ledger = ledger_of_one()
   ledger.receive(report(3, 1, [(0, :failing)]))
   ledger.receive(report(2, 1, [(0, :ready)]))
-  expect ledger.states() == [:unready]
+  expect ledger.states() == [:failed]
 }
 
 test "a host is silent after the timeout, until it repeats its report" {

@@ -21,7 +21,8 @@ fn true_reasons(hosts: [HostView], controller: Controller) -> List<Text> {
   heard = hosts.filter(host => not host.is_silent).flat_map(host => host.instances)
   ready = heard.count(seen => seen.state == :ready)
   ready_old = heard.count(seen => seen.state == :ready and not seen.is_new)
-  unready_new = heard.count(seen => seen.state is :unconfirmed | :unready and seen.is_new)
+  unready_new =
+    heard.count(seen => seen.state is :unconfirmed | :starting | :failed and seen.is_new)
   awaited = heard.count(seen => seen.state is :unconfirmed | :retiring)
   missing = limits.desired - heard.count(seen => seen.state != :retiring and seen.is_new)
   if counted == limits.desired and ready - ready_old == counted {
@@ -91,7 +92,7 @@ pub fn in_fact(cluster: Cluster) -> List<Text> {
     if hosts[index].is_silent { continue }
     hosts[index].instances = site.host.instances.map((_, instance) => Seen {
       is_new: instance.version == cluster.controller.version,
-      state: if instance.status == :ready { :ready } else { :unready },
+      state: if instance.status == :ready { :ready } else { :failed },
     })
   }
 

@@ -302,3 +302,20 @@ test "a wait that shrinks prints nothing, and keeps no run going" {
   expect lines.last() == "31 3/3 3 3 3 3 3 3 h2 is back, done"
   expect printed(healed + "at 2000 surge 0").0 == lines + ["2000 3/3 3 3 3 3 3 3 surge 0, done"]
 }
+
+test "a broken version's instance has failed once its startup is over" {
+  (lines, _) = printed("""
+    running v1
+    replicas 1
+    hosts 1
+    version v1 startup 10 broken
+    at 1 replicas 2
+    at 5 replicas 1
+    """)
+
+  // The second instance was kept, so the stall waits for the end of its startup.
+  expect lines.last_items(2).join("\n") == """
+    13 0/1 0 0 1 1 1 2 stalled
+    - v1 has 1 instance not ready
+    """
+}

@@ -6,13 +6,15 @@ import ./scenario { host_name }
 fn instances(count: Int) -> Text { count.with_noun("instance", "instances") }
 
 spec fn is_up_to_date(ledger: Ledger) -> Bool {
-  every _, entry in ledger.entries { not ledger.is_silent and entry.state is :ready | :unready }
+  every _, entry in ledger.entries {
+    not ledger.is_silent and entry.state is :starting | :failed | :ready
+  }
 }
 
 // What's wrong, or is still awaited.
 fn causes(controller: Controller) -> List<Text> {
   claim if result.is_empty() {
-    controller.count(:unready_new) == 0
+    controller.count_unready_new() == 0
       and every ledger in controller.ledgers { is_up_to_date(ledger) }
   }
 
@@ -35,7 +37,7 @@ fn causes(controller: Controller) -> List<Text> {
     lines.push("waiting for hosts to confirm {awaited.with_noun("order", "orders")}")
   }
 
-  unready = controller.count(:unready_new)
+  unready = controller.count_unready_new()
   if unready > 0 {
     lines.push("{controller.version} has {instances(unready)} not ready")
   }
