@@ -64,6 +64,13 @@ test "bad input exits with 2" with scenarios {
   })
 }
 
+test "a repeated part of a version line is refused" with scenarios {
+  with_tool(() => {
+    input = "running v1\nreplicas 3\nversion v1 startup 10 drain 2 startup 2\n"
+    expect run_command("", input: input) == refusal("line 3: 'startup' is given twice")
+  })
+}
+
 test "a reader that goes away ends the tool with 141" with scenarios {
   with_tool(() => {
     process = start_command("storm")
