@@ -106,6 +106,33 @@ test "a mistake is named, with its line" {
 expect complaint("") == "'running' is missing"
 expect complaint("running v1") == "'replicas' is missing"
 
+// What should be said of these settings or parts: that the first to repeat a name is given twice.
+fn complaint_of_repeats(phrases: [Text], line_of: fn(Int) -> Int) -> Text {
+  names = phrases.map(phrase => Text(phrase.cut(' ').0))
+  for index, name in names {
+    if names[..index].has(name) { return "line {line_of(index)}: '{name}' is given twice" }
+  }
+
+  "no mistake"
+}
+
+const settings: List<Text> = [
+  "surge 1", "surge 2", "unavailable 0", "hosts 3", "capacity 9", "delay 1", "loss 0%",
+  "repeats 5%", "timeout 11", "patience 7", "seed 1",
+]
+
+const parts: List<Text> = ["startup 3", "startup 9", "drain 1", "drain 4", "broken"]
+
+test "whatever is given twice is refused, even with the same or the default value" (
+  picks: List<u8>,
+) {
+  lines = picks.map(pick => settings[Int(pick) % settings.size])
+  expect complaint(least + lines.join("\n")) == complaint_of_repeats(lines, index => index + 3)
+
+  words = picks.map(pick => parts[Int(pick) % parts.size])
+  expect complaint("{least}version v1 {words.join(" ")}") == complaint_of_repeats(words, _ => 3)
+}
+
 const vocabulary: List<Text> = [
   "\n", "at", "version", "v1", "startup", "broken", "delay", "3..1", "..", "0", "7", "fail", "cut",
   "h0", "h1", "loss", "%", "-9223372036854775808", "é",
