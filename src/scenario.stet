@@ -62,9 +62,14 @@ fn Line.host(self, word: Str, hosts: Int) -> Size {
 
 pub fn host_name(host: Int) -> Text { "h{host + 1}" }
 
+fn Line.note_given(self, name: Str, edit given: Set<Text>) {
+  if given.has(name) { fail @mistake("'{name}' is given twice") }
+  given.add(name)
+}
+
 // Reads what follows "version NAME".
 fn Line.behavior(self) -> Behavior {
-  var behavior = Behavior {}, rest = @words[2..]
+  var behavior = Behavior {}, given = Set<Text>(), rest = @words[2..]
   loop {
     match rest {
       [] => return behavior
@@ -74,6 +79,7 @@ fn Line.behavior(self) -> Behavior {
       else => fail @mistake("expected 'startup TICKS', 'drain TICKS' or 'broken'")
     }
 
+    @note_given(rest[0], edit given)
     rest = rest[if rest[0] == "broken" { 1 } else { 2 }..]
   }
 }
@@ -148,8 +154,7 @@ pub fn parse(text: Str) -> Scenario {
   for line in lines.filter(line => line.words[0] != "at") {
     scenario.set(line)
     name = line.words.first_items(if line.words[0] == "version" { 2 } else { 1 }).join(" ")
-    if given.has(name) { fail line.mistake("'{name}' is given twice") }
-    given.add(name)
+    line.note_given(name, edit given)
   }
 
   for name in ["running", "replicas"] {

@@ -133,6 +133,11 @@ test "whatever is given twice is refused, even with the same or the default valu
   expect complaint("{least}version v1 {words.join(" ")}") == complaint_of_repeats(words, _ => 3)
 }
 
+test "two versions may each have the same part" {
+  expect complaint(least + "version v1 drain 2\nversion v2 drain 2\nat 1 release v2")
+    == "no mistake"
+}
+
 const vocabulary: List<Text> = [
   "\n", "at", "version", "v1", "startup", "broken", "delay", "3..1", "..", "0", "7", "fail", "cut",
   "h0", "h1", "loss", "%", "-9223372036854775808", "é",
