@@ -210,8 +210,23 @@ pub fn Controller.count(self, group: Group) -> Int {
 
 pub fn Controller.count_unready_new(self) -> Int { @count(:failed_new) + @count(:starting_new) }
 
+// Every order needs this count, so it takes one pass and not one for each group.
+fn Controller.count_new_on(self, ledger: Ledger) -> Int {
+  claim result
+    == @count_on(ledger, :ready_new)
+      + @count_on(ledger, :failed_new)
+      + @count_on(ledger, :starting_new)
+
+  if ledger.is_silent { return 0 }
+  ledger.entries.count((_, entry) => entry.state != :retiring and entry.version == @version)
+}
+
 // This leaves out those on silent hosts, so they're replaced as far as the ceiling allows.
-pub fn Controller.count_new(self) -> Int { @count(:ready_new) + @count_unready_new() }
+pub fn Controller.count_new(self) -> Int {
+  claim result == @count(:ready_new) + @count_unready_new()
+
+  @ledgers.sum(ledger => @count_new_on(ledger))
+}
 
 pub fn Controller.is_done(self) -> Bool {
   claim result == (@has_only_ready_new() and total_in(@ledgers) == @limits.desired)
