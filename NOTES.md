@@ -1,7 +1,9 @@
 # Notes
 
 ## Open questions
-None.
+- **In a shrink, which is "the host with the most"?** It's taken to be the one with the most of the
+  kind that's being retired, failed or else starting and unconfirmed. The alternative is to count both
+  kinds together, which would change only which host gives one up.
 
 ## Rules that must always hold
 The ceiling is the desired count plus the surge. The floor is the desired count less the number that
