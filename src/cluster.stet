@@ -297,7 +297,7 @@ fn Cluster.send_orders(edit self, conditions: Conditions) {
   }
 }
 
-// Lets one tick pass everywhere, and returns what the controller ordered.
+// Lets one tick pass everywhere, and returns what the controller decided and ordered.
 pub fn Cluster.tick(edit self, environment: Environment) -> List<Action> {
   // The limits and the version that these claims go by are the user's.
   spec limits = old @controller.limits
@@ -344,8 +344,9 @@ pub fn Cluster.tick(edit self, environment: Environment) -> List<Action> {
   }
 
   @hear_reports(environment)
+  var actions = @controller.judge()
   spec heard = self
-  actions = @controller.reconcile()
+  actions.append(@controller.reconcile())
   @send_orders(environment.conditions)
   proof wave_harms_none(self, heard)
   proof wave_keeps_confirmed(@controller.ledgers, heard.controller.ledgers, limits)

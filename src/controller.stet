@@ -2,6 +2,7 @@
 // its ledgers, and never sees the hosts themselves.
 import ./ledger { Entry, Ledger, confirmed_on, ready_on }
 import ./protocol { Report, Version }
+import ./rollout { Guard, Rollout }
 
 // The limit only keeps the arithmetic and the memory in bounds.
 pub type Count = Int where 0 <= it <= 1_000_000
@@ -35,14 +36,17 @@ table group_of(state: ledger.State, is_new: Bool, is_silent: Bool) -> Group {
   _                                    | _     | _    => :starting_new
 }
 
-pub type Action = create(Version) | retire(Version)
+pub type Action = create(Version) | retire(Version) | pass(Version)
+
+pub data Release { version: Version, rollout: Rollout }
 
 pub type Controller {
   pub limits: Limits,
   pub readonly version: Version,
+  pub readonly rollout: Rollout,       // of that version
   pub readonly capacity: Int?,         // the most instances that fit on one host
   pub readonly ledgers: List<Ledger>,  // one for each host
-  earlier_versions: List<Version> = [],
+  earlier_releases: List<Release> = [],
 }
   claim every ledger in @ledgers { fits(ledger.entries.size, @capacity) }
 
@@ -128,24 +132,26 @@ pub spec fn Controller.has_only_ready_new(self) -> Bool {
 // This is how a wave leaves the controller.
 pub spec fn Controller.has_ordered_all(self) -> Bool {
   @group_to_shrink() is none
-    and (@count_new() >= @limits.desired
-      or @counted() >= @limits.ceiling()
-      or @host_with_room() is none)
+    and (@count_missing() <= 0 or @counted() >= @limits.ceiling() or @host_with_room() is none)
 }
 
 pub fn Controller.new(version: Str, limits: Limits, hosts: Size, capacity: Int?) -> Controller {
-  Controller { limits, version, capacity, ledgers: List.filled(hosts, Ledger()) }
+  rollout = Rollout.of_first_version()
+  Controller { limits, version, rollout, capacity, ledgers: List.filled(hosts, Ledger()) }
 }
 
-pub fn Controller.release(edit self, version: Str) {
+pub fn Controller.release(edit self, version: Str, guard: Guard? = none) {
   if version == @version { return }
-  @earlier_versions.push(@version)
+  @earlier_releases.push(Release { version: @version, rollout: @rollout })
   @version = version
+  @rollout = Rollout(guard)
 }
 
 // Undoes the latest release that still stands. Returns false if there's none.
 pub fn Controller.roll_back(edit self) -> Bool {
-  @version = @earlier_versions.pop() else return false
+  earlier = @earlier_releases.pop() else return false
+  @version = earlier.version
+  @rollout = earlier.rollout.resumed()
   true
 }
 
@@ -228,6 +234,21 @@ pub fn Controller.count_new(self) -> Int {
   @ledgers.sum(ledger => @count_new_on(ledger))
 }
 
+pub fn Controller.trial_size(self) -> Count? { @rollout.trial_size(@limits.desired) }
+
+// How many more of the wanted version to create, room permitting. A trial counts every one that may
+// exist, even if it's retiring or its host is silent.
+pub fn Controller.count_missing(self) -> Int {
+  size = @trial_size() else return @limits.desired - @count_new()
+  size - @ledgers.sum(ledger => ledger.entries.count((_, entry) => entry.version == @version))
+}
+
+// How many healthy old instances to retire, floor permitting. A trial only displaces its own size.
+pub fn Controller.count_displaced(self) -> Int {
+  kept = if @trial_size() is some(size) { @limits.desired - size } else { 0 }
+  @count(:ready_old) - kept
+}
+
 pub fn Controller.is_done(self) -> Bool {
   claim result == (@has_only_ready_new() and total_in(@ledgers) == @limits.desired)
 
@@ -254,7 +275,7 @@ fn Controller.group_to_shrink(self) -> Group? {
   if @count(:unready_old) > 0 { return :unready_old }
 
   can_spare_ready = @known_ready() > @limits.floor()
-  if can_spare_ready and @count(:ready_old) > 0 { return :ready_old }
+  if can_spare_ready and @count_displaced() > 0 { return :ready_old }
 
   // The rest is for when the limits were lowered, or a silent host has come back.
   has_too_many_new = @count_new() > @limits.desired
@@ -317,11 +338,17 @@ pub fn Controller.step(edit self) -> Action? {
   claim retire_failed_first(@ledgers, old @ledgers, @version)
 
   if @group_to_shrink() is some(group) { return :retire(@retire_one(group)) }
-  if @count_new() >= @limits.desired or @counted() >= @limits.ceiling() { return none }
+  if @count_missing() <= 0 or @counted() >= @limits.ceiling() { return none }
 
   host = try @host_with_room()
   @ledgers[host].create(@version)
   :create(@version)
+}
+
+// Judges the wanted release by this tick's reports.
+pub fn Controller.judge(edit self) -> List<Action> {
+  if @rollout.stage == :finished { return [] }
+  if @rollout.tick(@count(:ready_new), @limits.desired) { [:pass(@version)] } else { [] }
 }
 
 // Orders all that the limits allow for now. That's one wave.

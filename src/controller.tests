@@ -19,11 +19,13 @@ fn Controller.hear_all(edit self, failing: [Text] = []) {
   }
 }
 
-// Returns the next wave, as in "-v1 +v2".
+// Returns the next tick's decisions and wave, as in "passed -v1 +v2".
 fn Controller.wave(edit self) -> Text {
-  words = @reconcile().map(action => match action {
+  decisions = @judge()
+  words = (decisions + @reconcile()).map(action => match action {
     :create(version) => "+{version}"
     :retire(version) => "-{version}"
+    :pass(_) => "passed"
   })
 
   words.join(" ")
@@ -203,4 +205,54 @@ test "a shrink takes failed instances first, by the fullest host, the lowest and
     expect controller.ledgers[next.host].entries[next.id].state == :retiring
     unready.retain(placed => placed != next)
   }
+}
+
+test "a trial swaps only its canaries, and the rest follow when it passes" {
+  var controller = running(surge: 4, unavailable: 4)
+  controller.release("v2", Guard { canary: 1, soak: 2 })
+  for expected in ["-v1 +v2", "", "", "passed -v1 -v1 -v1 +v2 +v2 +v2"] {
+    expect controller.wave() == expected
+    controller.hear_all()
+  }
+}
+
+test "growth waits for a trial" {
+  var controller = running(surge: 1, unavailable: 0)
+  controller.release("v2", Guard { canary: 1 })
+  controller.limits.desired = 8
+  expect controller.wave() == "+v2"
+}
+
+test "a canary on a silent host isn't replaced" {
+  var controller = running(surge: 4, unavailable: 0)
+  controller.release("v2", Guard { canary: 1 })
+  expect controller.wave() == "+v2"
+  controller.ledgers[0].tick(0)
+  expect controller.wave() == ""
+}
+
+test "a trial counts the retiring instances of an earlier release of its version" {
+  var controller = running(surge: 4, unavailable: 0)
+  controller.release("v2", Guard { canary: 2 })
+  expect controller.wave() == "+v2 +v2"
+  expect controller.roll_back() and controller.wave() == "-v2 -v2"
+  controller.release("v2", Guard { canary: 3 })
+  expect controller.wave() == "+v2"
+  controller.hear_all()
+  expect controller.wave() == "-v1 +v2 +v2"
+}
+
+test "a rollback tries a release afresh, unless it finished" {
+  var controller = running(surge: 1, unavailable: 0)
+  controller.release("v2", Guard { canary: 1 })
+  waves = each(2, 10)
+  for _ in 0..waves {
+    _ = controller.wave()
+    controller.hear_all()
+  }
+
+  expect controller.trial_size() is none
+  controller.release("v3")
+  expect controller.roll_back()
+  expect (controller.trial_size() == 1) == (waves == 2)
 }

@@ -30,6 +30,7 @@ fn describe_wave(actions: [Action]) -> List<Text> {
   times.map((action, count) => match action {
     :create(version) => "create {count} {version}"
     :retire(version) => "retire {count} {version}"
+    :pass(version) => "{version} passed"
   })
 }
 

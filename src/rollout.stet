@@ -1,0 +1,64 @@
+// How far one release has come, from its trial to its finish.
+import ./controller { Count }
+
+// What a guarded release asks for.
+pub data Guard {
+  canary: Count? = none,  // how many instances to try it on, if not all
+  soak: Count = 0,        // ticks that they have to stay ready for
+}
+
+pub type Stage =
+  | gathering     // on trial, with too few instances known to be ready
+  | soaking(Int)  // on trial, with enough since this many ticks ago
+  | replacing     // past its trial, or it never had one
+  | finished
+
+pub type Rollout {
+  pub readonly guard: Guard?,  // This is dropped once the release has finished.
+  pub readonly stage: Stage,
+}
+
+pub fn Rollout.new(guard: Guard?) -> Rollout {
+  Rollout { guard, stage: if guard is none { :replacing } else { :gathering } }
+}
+
+// The version that's running at the start has nothing to prove.
+pub fn Rollout.of_first_version() -> Rollout { Rollout { guard: none, stage: :finished } }
+
+// How a release goes on when it's wanted again.
+pub fn Rollout.resumed(self) -> Rollout {
+  if @stage == :finished { self } else { Rollout(@guard) }
+}
+
+// How many instances the release is being tried on, or none if it isn't on trial.
+pub fn Rollout.trial_size(self, desired: Count) -> Count? {
+  if @stage is :replacing | :finished { return none }
+  min(@guard?.canary else desired, desired)
+}
+
+// Lets one tick pass, in which `ready` of its instances are known to be ready. Returns true if that
+// passes its trial.
+pub fn Rollout.tick(edit self, ready: Int, desired: Count) -> Bool {
+  has_passed = @soak(ready, desired)
+  if @stage == :replacing and 0 < desired <= ready {
+    @stage = :finished
+    @guard = none
+  }
+
+  has_passed
+}
+
+fn Rollout.soak(edit self, ready: Int, desired: Count) -> Bool {
+  guard = @guard else return false
+  size = @trial_size(desired) else return false
+  soaked = if @stage is :soaking(ticks) { ticks + 1 } else { 0 }
+  @stage = if desired == 0 or ready < size {
+    :gathering
+  } else if soaked < guard.soak {
+    :soaking(soaked)
+  } else {
+    :replacing
+  }
+
+  @stage == :replacing
+}
