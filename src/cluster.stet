@@ -10,6 +10,7 @@ import ./host { Behavior, Host }
 import ./ledger { Ledger, confirmed_on }
 import ./network { Channel, Conditions }
 import ./protocol { Orders, Report, Version }
+import ./rollout { Guard }
 
 // The parts of a simulation that stay the same from tick to tick.
 pub data Environment {
@@ -20,7 +21,7 @@ pub data Environment {
 
 // What the user does, and what goes wrong. Hosts are numbered from 0.
 pub type Event =
-  | release(Version)
+  | release(Version, Guard?)
   | rollback
   | replicas(Count)
   | surge(Count)
@@ -373,7 +374,7 @@ pub fn Cluster.apply(edit self, event: Event) {
   }
 
   match event {
-    :release(version) => @controller.release(version)
+    :release(version, guard) => @controller.release(version, guard)
     :rollback => if not @controller.roll_back() { fail NothingToRollBack {} }
     :replicas(count) => @controller.limits.desired = count
     :surge(count) => @controller.limits.surge = count
@@ -392,6 +393,7 @@ pub fn Cluster.apply(edit self, event: Event) {
 
 // Whether, just after a tick, there's nothing left to wait for but another event.
 pub fn Cluster.is_at_rest(self, environment: Environment) -> Bool {
+  if @controller.rollout.stage is :soaking(_) { return false }
   for host, site in @sites {
     if not site.is_at_rest(@controller.ledgers[host], environment) { return false }
   }

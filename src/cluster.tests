@@ -69,7 +69,7 @@ fn Trial.random_event(edit self, faults: Faults) -> Event {
   }
 
   match @rng.below(kinds) {
-    0 | 1 => :release(version)
+    0 | 1 => :release(version, none)
     2 => :rollback
     3 => :replicas(@rng.between(0, @fleet.most_replicas))
     4 => :surge(@rng.below(4))
@@ -177,7 +177,7 @@ test "whatever came before, the last release finishes once the faults are mended
   }
 
   version = versions[trial.rng.below(2)]
-  trial.checked_tick(:release(version), faults)
+  trial.checked_tick(:release(version, none), faults)
   trial.checked_tick(:recover(version), faults)
   trial.settle(faults)
 
@@ -263,7 +263,7 @@ fn Trial.remedies(self, reason: Str) -> List<Event> {
       .flat_map(host => [Event.heal(host), :restart(host)])
   }
 
-  if reason.ends_with("not ready") { return [:release("quick"), :recover("quick")] }
+  if reason.ends_with("not ready") { return [:release("quick", none), :recover("quick")] }
   if reason.starts_with("surge and unavailable") { return [:surge(1)] }
   if reason.ends_with("every host is full") { return [:replicas(@room() - 1)] }
   []

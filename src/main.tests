@@ -319,3 +319,52 @@ test "an instance that's starting again no longer counts as failed" with scenari
 
   expect_table(input, expected, exit_code: 0)
 }
+
+test "a repeated part of a release is refused" with scenarios {
+  with_tool(() => {
+    input = "running v1\nreplicas 3\nat 1 release v2 canary 1 soak 5 canary 2\n"
+    expect run_command("", input: input) == refusal("line 3: 'canary' is given twice")
+  })
+}
+
+test "a soak starts over when the canary's host comes back from silence" with scenarios {
+  input = """
+    running v1
+    replicas 3
+    timeout 3
+    at 1 release v2 canary 1 soak 10
+    at 8 cut h1
+    at 20 heal h1
+    """
+
+  expected = """
+     tick   v1   v2  ready  known  floor  total  counted  ceiling
+    start  3/3    .      3      3      3      3        3        4  done
+        1  3/3    .      3      3      3      3        4        4  release v2 canary 1 soak 10, create 1 v2
+        2  3/3  0/1      3      3      3      4        4        4
+        5  3/3  1/1      4      3      3      4        4        4
+        6  3/3  1/1      4      3      3      4        4        4  retire 1 v1
+        7  2/3  1/1      3      3      3      4        4        4
+        8  2/2  1/1      3      3      3      3        4        4  cut h1
+       11  2/2  1/1      3      2      3      3        4        4  h1 is silent, stalled
+           - v2 is on trial, with 0 of 1 known ready
+           - h1 is silent, with 2 instances counted but not known to be ready
+       20  2/2  1/1      3      2      3      3        4        4  heal h1
+       21  2/2  1/1      3      3      3      3        3        4  h1 is back
+       31  2/2  1/1      3      3      3      3        4        4  v2 passed, create 1 v2
+       32  2/2  1/2      3      3      3      4        4        4
+       35  2/2  2/2      4      3      3      4        4        4
+       36  2/2  2/2      4      3      3      4        4        4  retire 1 v1
+       37  1/2  2/2      3      3      3      4        4        4
+       38  1/1  2/2      3      3      3      3        4        4
+       39  1/1  2/2      3      3      3      3        4        4  create 1 v2
+       40  1/1  2/3      3      3      3      4        4        4
+       43  1/1  3/3      4      3      3      4        4        4
+       44  1/1  3/3      4      3      3      4        4        4  retire 1 v1
+       45  0/1  3/3      3      3      3      4        4        4
+       46    .  3/3      3      3      3      3        4        4
+       47    .  3/3      3      3      3      3        3        4  done
+    """
+
+  expect_table(input, expected, exit_code: 0)
+}

@@ -5,6 +5,7 @@ import ./controller { Count, Limits }
 import ./host { Behavior }
 import ./network { Conditions, Percent }
 import ./protocol { Version }
+import ./rollout { Guard }
 
 pub data Scheduled { tick: Int, event: Event, line: Line }
 
@@ -84,10 +85,29 @@ fn Line.behavior(self) -> Behavior {
   }
 }
 
+fn Line.unknown_event(self) -> Mistake { @mistake("'{@words[2..].join(" ")}' isn't an event") }
+
+// Reads what follows "at TICK release NAME".
+fn Line.guard(self) -> Guard {
+  var guard = Guard {}, given = Set<Text>()
+  for words in @words[4..].chunks(2) {
+    match words {
+      ["canary", count] => guard.canary = @number(count, least: 1)
+      ["soak", ticks] => guard.soak = @number(ticks)
+      else => fail @unknown_event()
+    }
+
+    @note_given(words[0], edit given)
+  }
+
+  guard
+}
+
 fn Line.scheduled(self, hosts: Int) -> Scheduled {
   ["at", tick, ..] = @words else fail @mistake("expected a tick and an event after 'at'")
   event: Event = match @words[2..] {
-    ["release", version] => :release(version)
+    ["release", version] => :release(version, none)
+    ["release", version, ..] => :release(version, @guard())
     ["rollback"] => :rollback
     ["replicas", count] => :replicas(@number(count))
     ["surge", count] => :surge(@number(count))
@@ -98,7 +118,7 @@ fn Line.scheduled(self, hosts: Int) -> Scheduled {
     ["restart", host] => :restart(@host(host, hosts))
     ["fail", count, version] => :sicken(@number(count), version)
     ["recover", version] => :recover(version)
-    else => fail @mistake("'{@words[2..].join(" ")}' isn't an event")
+    else => fail @unknown_event()
   }
 
   Scheduled { tick: @number(tick), event, line: self }
@@ -173,7 +193,7 @@ pub fn parse(text: Str) -> Scenario {
 
   scenario.events.sort_by(scheduled => scheduled.tick)
   for scheduled in scenario.events {
-    if scheduled.event is :release(version) { scenario.versions.push_unique(version) }
+    if scheduled.event is :release(version, _) { scenario.versions.push_unique(version) }
   }
 
   for line in lines { scenario.check_version(line) }

@@ -53,12 +53,14 @@ test "every event is read, and they're put in order by tick and then by line" {
       at 16 restart h1
       at 17 fail 2 v3
       at 18 recover v1
+      at 19 release v2 soak 1000000 canary 1
+      at 20 release v3 soak 0
       """
   )
 
   expected: List<Event> = [
-    :release("v2"),
-    :release("v3"),
+    :release("v2", none),
+    :release("v3", none),
     :rollback,
     :replicas(1),
     :surge(2),
@@ -69,6 +71,8 @@ test "every event is read, and they're put in order by tick and then by line" {
     :restart(0),
     :sicken(2, "v3"),
     :recover("v1"),
+    :release("v2", Guard { canary: 1, soak: 1_000_000 }),
+    :release("v3", Guard { canary: none, soak: 0 }),
   ]
 
   expect scenario.events.map(scheduled => scheduled.event) == expected
@@ -103,6 +107,17 @@ test "a mistake is named, with its line" {
   expect complaint(least + wrong.line) == "line 3: {wrong.message}"
 }
 
+test "a release's parts are checked" {
+  (words, message) = each(
+    ("canary 0", "expected a number from 1 to 1,000,000, not '0'"),
+    ("soak 1000001", "expected a number from 0 to 1,000,000, not '1000001'"),
+    ("soak 1 canary", "'release v2 soak 1 canary' isn't an event"),
+    ("v3", "'release v2 v3' isn't an event"),
+  )
+
+  expect complaint("{least}at 1 release v2 {words}") == "line 3: {message}"
+}
+
 expect complaint("") == "'running' is missing"
 expect complaint("running v1") == "'replicas' is missing"
 
@@ -122,6 +137,7 @@ const settings: List<Text> = [
 ]
 
 const parts: List<Text> = ["startup 3", "startup 9", "drain 1", "drain 4", "broken"]
+const guard_parts: List<Text> = ["canary 1", "canary 2", "soak 0", "soak 9"]
 
 test "whatever is given twice is refused, even with the same or the default value" (
   picks: List<u8>,
@@ -131,6 +147,10 @@ test "whatever is given twice is refused, even with the same or the default valu
 
   words = picks.map(pick => parts[Int(pick) % parts.size])
   expect complaint("{least}version v1 {words.join(" ")}") == complaint_of_repeats(words, _ => 3)
+
+  guard = picks.map(pick => guard_parts[Int(pick) % guard_parts.size])
+  expect complaint("{least}at 1 release v2 {guard.join(" ")}")
+    == complaint_of_repeats(guard, _ => 3)
 }
 
 test "two versions may each have the same part" {
@@ -140,7 +160,7 @@ test "two versions may each have the same part" {
 
 const vocabulary: List<Text> = [
   "\n", "at", "version", "v1", "startup", "broken", "delay", "3..1", "..", "0", "7", "fail", "cut",
-  "h0", "h1", "loss", "%", "-9223372036854775808", "é",
+  "h0", "h1", "loss", "%", "-9223372036854775808", "é", "release", "canary", "soak",
 ]
 
 test "no jumble of words causes a panic" (picks: List<u8>) {

@@ -29,7 +29,7 @@ fn draw_cue(edit rng: random.Rng, tick: Int, hosts: Size) -> Cue {
   host = rng.below(hosts)
   count = rng.below(4)
   (event, words) = match rng.below(13) {
-    0..=2 => (Event.release(version), "release {version}")
+    0..=2 => (Event.release(version, none), "release {version}")
     3 => (Event.rollback, "rollback")
     4 => (Event.replicas(2 * count), "replicas {2 * count}")
     5 => (Event.surge(count), "surge {count}")
@@ -49,7 +49,7 @@ fn draw_cue(edit rng: random.Rng, tick: Int, hosts: Size) -> Cue {
 fn standing_releases(cues: [Cue]) -> List<Text> {
   var standing: List<Text> = ["v1"]
   for cue in cues {
-    if cue.event is :release(version) and standing.last() != version { standing.push(version) }
+    if cue.event is :release(version, _) and standing.last() != version { standing.push(version) }
     if cue.event == :rollback { _ = standing.pop() }
   }
 
@@ -94,7 +94,7 @@ fn Plan.new(seed: Int) -> Plan {
 fn versions_in(cues: [Cue]) -> List<Text> {
   var versions: List<Text> = ["v1"]
   for cue in cues {
-    if cue.event is :release(version) { versions.push_unique(version) }
+    if cue.event is :release(version, _) { versions.push_unique(version) }
   }
 
   versions

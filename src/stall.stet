@@ -63,12 +63,12 @@ fn why_no_room(controller: Controller) -> Str {
 // The limits that hold the controller back.
 fn obstacles(controller: Controller) -> List<Text> {
   claim if result.is_empty() and controller.has_ordered_all() {
-    controller.count(:ready_old) == 0 and controller.count_new() >= controller.limits.desired
+    controller.count_displaced() <= 0 and controller.count_missing() <= 0
   }
 
   var lines = List<Text>()
   limits = controller.limits
-  missing = limits.desired - controller.count_new()
+  missing = controller.count_missing()
   if missing > 0 {
     blocked = "can't create {missing} more of {controller.version}"
     if controller.counted() >= limits.ceiling() {
@@ -78,7 +78,7 @@ fn obstacles(controller: Controller) -> List<Text> {
     if controller.host_with_room() is none { lines.push("{blocked}: {why_no_room(controller)}") }
   }
 
-  healthy_old = controller.count(:ready_old)
+  healthy_old = controller.count_displaced()
   if healthy_old > 0 {
     blocked = "can't retire {healthy_old.with_noun("old instance", "old instances")}"
     lines.push(
@@ -91,6 +91,12 @@ fn obstacles(controller: Controller) -> List<Text> {
 
 pub fn explain(controller: Controller) -> List<Text> {
   claim if controller.has_ordered_all() { not result.is_empty() }
+
+  if controller.trial_size() is some(size) {
+    ready = controller.count(:ready_new)
+    trial: List<Text> = ["{controller.version} is on trial, with {ready} of {size} known ready"]
+    return trial + causes(controller) + obstacles(controller)
+  }
 
   // A run can be out of time just after a fault that the controller hasn't heard of yet.
   if controller.is_done() {

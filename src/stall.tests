@@ -87,3 +87,20 @@ test "a stall isn't called while a host that was just healed is sure to go silen
   expect ending("{short_cut}; at 500 surge 1") == "done"  // That event changes nothing.
   expect ending(short_cut) == "done"
 }
+
+test "a trial is only held back from what it would allow" {
+  expect ending("version v2 startup 50; patience 9; at 1 release v2 canary 3") == """
+    out of time
+    v2 is on trial, with 0 of 3 known ready
+    v2 has 1 instance not ready
+    can't create 2 more of v2: 5 counted, and the ceiling is 5
+    can't retire 3 old instances: 4 known ready, and the floor is 4
+    """
+}
+
+test "time runs out during a soak, even if every instance has been replaced" {
+  expect ending("patience 99; at 1 release v2 canary 1 soak 500")
+    == "out of time\nv2 is on trial, with 1 of 1 known ready"
+  expect ending("patience 99; at 1 release v2 soak 500")
+    == "out of time\nv2 is on trial, with 4 of 4 known ready"
+}
