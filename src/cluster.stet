@@ -300,9 +300,11 @@ fn Cluster.send_orders(edit self, conditions: Conditions) {
 
 // Lets one tick pass everywhere, and returns what the controller decided and ordered.
 pub fn Cluster.tick(edit self, environment: Environment) -> List<Action> {
-  // The limits and the version that these claims go by are the user's.
+  // The limits and the version that these claims go by are the user's, unless a guard aborts.
   spec limits = old @controller.limits
-  claim @controller.limits == limits and @controller.version == old @controller.version
+  claim @controller.limits == limits
+  claim @controller.version == old @controller.version
+    or (old @controller.rollout.guard is not none and @controller.is_backed_out)
 
   // Whatever the network does, the controller counts every instance that really exists.
   claim running_on(@sites) <= total_in(@controller.ledgers) by {

@@ -36,7 +36,14 @@ table group_of(state: ledger.State, is_new: Bool, is_silent: Bool) -> Group {
   _                                    | _     | _    => :starting_new
 }
 
-pub type Action = create(Version) | retire(Version) | pass(Version)
+pub type Cause = failed
+
+pub type Action =
+  | create(Version)
+  | retire(Version)
+  | pass(Version)
+  | abort(Version, Cause)
+  | roll_back_to(Version)
 
 pub data Release { version: Version, rollout: Rollout }
 
@@ -46,6 +53,8 @@ pub type Controller {
   pub readonly rollout: Rollout,       // of that version
   pub readonly capacity: Int?,         // the most instances that fit on one host
   pub readonly ledgers: List<Ledger>,  // one for each host
+  pub readonly has_ever_aborted: Bool = false,
+  pub readonly is_backed_out: Bool = false,  // An abort was the last thing to set the version.
   earlier_releases: List<Release> = [],
 }
   claim every ledger in @ledgers { fits(ledger.entries.size, @capacity) }
@@ -145,6 +154,7 @@ pub fn Controller.release(edit self, version: Str, guard: Guard? = none) {
   @earlier_releases.push(Release { version: @version, rollout: @rollout })
   @version = version
   @rollout = Rollout(guard)
+  @is_backed_out = false
 }
 
 // Undoes the latest release that still stands. Returns false if there's none.
@@ -152,7 +162,20 @@ pub fn Controller.roll_back(edit self) -> Bool {
   earlier = @earlier_releases.pop() else return false
   @version = earlier.version
   @rollout = earlier.rollout.resumed()
+  @is_backed_out = false
   true
+}
+
+// Undoes releases back to the latest one that finished.
+fn Controller.abort(edit self, cause: Cause) -> List<Action> {
+  aborted = @version
+  while @rollout.stage != :finished {
+    if not @roll_back() { panic("the first version counts as finished") }
+  }
+
+  @has_ever_aborted = true
+  @is_backed_out = true
+  [:abort(aborted, cause), :roll_back_to(@version)]
 }
 
 pub fn Controller.receive(edit self, host: Size, report: Report) {
@@ -348,6 +371,7 @@ pub fn Controller.step(edit self) -> Action? {
 // Judges the wanted release by this tick's reports.
 pub fn Controller.judge(edit self) -> List<Action> {
   if @rollout.stage == :finished { return [] }
+  if @rollout.guard is not none and @count(:failed_new) > 0 { return @abort(:failed) }
   if @rollout.tick(@count(:ready_new), @limits.desired) { [:pass(@version)] } else { [] }
 }
 

@@ -26,6 +26,8 @@ fn Controller.wave(edit self) -> Text {
     :create(version) => "+{version}"
     :retire(version) => "-{version}"
     :pass(_) => "passed"
+    :abort(_, cause) => cause.name
+    :roll_back_to(version) => "<{version}"
   })
 
   words.join(" ")
@@ -255,4 +257,44 @@ test "a rollback tries a release afresh, unless it finished" {
   controller.release("v3")
   expect controller.roll_back()
   expect (controller.trial_size() == 1) == (waves == 2)
+}
+
+test "a failure aborts a guarded release back to the latest one that finished" {
+  var controller = running(surge: 4, unavailable: 0)
+  controller.release("v2")
+  for expected in ["+v2 +v2 +v2 +v2", "-v1 -v1 -v1 -v1"] {
+    expect controller.wave() == expected
+    controller.hear_all()
+  }
+
+  controller.release("v3")
+  controller.release("v4", Guard { canary: 1 })
+  expect controller.wave() == "+v4"
+  controller.hear_all(failing: ["v4"])
+  expect controller.wave() == "failed <v2 -v4"
+  expect controller.roll_back() and controller.version == "v1"
+}
+
+test "a failure aborts a release after its trial, but not after it has finished" {
+  var controller = running(surge: 4, unavailable: 0)
+  controller.release("v2", Guard { canary: 1 })
+  waves = each(2, 3)
+  for _ in 0..waves {
+    _ = controller.wave()
+    controller.hear_all()
+  }
+
+  controller.hear_all(failing: ["v2"])
+  expect controller.wave().starts_with("failed <v1") == (waves == 2)
+}
+
+test "a silent host's failure only aborts a release once that host answers" {
+  var controller = running(surge: 1, unavailable: 0)
+  controller.release("v2", Guard { canary: 1 })
+  expect controller.wave() == "+v2"
+  controller.hear_all(failing: ["v2"])
+  controller.ledgers[0].tick(0)
+  expect controller.wave() == ""
+  controller.hear_all(failing: ["v2"])
+  expect controller.wave() == "failed <v1 -v2"
 }

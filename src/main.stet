@@ -36,5 +36,5 @@ fn main() -> u8 {
     return report_error(3, "the output is incomplete: {e}")
   }
 
-  if outcome == :done { 0 } else { 1 }
+  outcome.exit_code
 }

@@ -368,3 +368,60 @@ test "a soak starts over when the canary's host comes back from silence" with sc
 
   expect_table(input, expected, exit_code: 0)
 }
+
+test "a canary that fails in its soak is backed out, and a later rollback has nothing to undo"
+    with scenarios {
+  input = """
+    running v1
+    replicas 6
+    surge 2
+    unavailable 1
+    at 1 release v2 soak 30 canary 2
+    at 20 fail 1 v2
+    at 40 rollback
+    """
+
+  expected = """
+     tick   v1   v2  ready  known  floor  total  counted  ceiling
+    start  6/6    .      6      6      5      6        6        8  done
+        1  6/6    .      6      5      5      6        8        8  release v2 soak 30 canary 2, retire 1 v1, create 2 v2
+        2  5/6  0/2      5      5      5      8        8        8
+        3  5/5  0/2      5      5      5      7        8        8
+        4  5/5  0/2      5      5      5      7        7        8
+        5  5/5  2/2      7      5      5      7        7        8
+        6  5/5  2/2      7      6      5      7        7        8  retire 1 v1
+        7  4/5  2/2      6      6      5      7        7        8
+        8  4/4  2/2      6      6      5      6        7        8
+        9  4/4  2/2      6      6      5      6        6        8
+       20  4/4  1/2      5      6      5      6        6        8  fail 1 v2
+       21  4/4  1/2      5      5      5      6        8        8  abort v2 (failed), rollback to v1, retire 1 v2, create 2 v1
+       22  4/6  1/2      5      5      5      8        8        8
+       23  4/6  1/1      5      5      5      7        8        8
+       24  4/6  1/1      5      5      5      7        7        8
+       25  6/6  1/1      7      5      5      7        7        8
+       26  6/6  1/1      7      6      5      7        7        8  retire 1 v2
+       27  6/6  0/1      6      6      5      7        7        8
+       28  6/6    .      6      6      5      6        7        8
+       29  6/6    .      6      6      5      6        6        8  done
+       40  6/6    .      6      6      5      6        6        8  nothing to roll back, done
+    """
+
+  expect_table(input, expected, exit_code: 4)
+}
+
+test "the exit code is 4 just if the run is done and an abort last set the version" with scenarios {
+  aborted = "running v1\nreplicas 2\nversion v2 broken\nat 1 release v2 canary 1\n"
+  with_tool(() => {
+    for (events, exit_code) in [
+      ("", 4),
+      ("at 50 release v1 canary 1", 4),
+      ("at 50 replicas 3", 4),
+      ("at 50 release v3", 0),
+      ("at 50 release v3\nat 50 rollback\nat 50 rollback", 0),
+      ("at 50 fail 1 v1", 1),
+      ("at 2 rollback\nat 3 rollback", 2),
+    ] {
+      expect run_command("", input: aborted + events).exit_code == exit_code
+    }
+  })
+}

@@ -5,10 +5,11 @@ import ./scenario { Scenario, Scheduled, host_name }
 import ./stall
 import ./timeline { Counts, Row }
 
-pub table Outcome | note: Str {
-  done            | "done"
-  stalled         | "stalled"
-  out_of_time     | "out of time"
+pub table Outcome | note: Str     | exit_code: u8 {
+  done            | "done"        | 0
+  backed_out      | "done"        | 4
+  stalled         | "stalled"     | 1
+  out_of_time     | "out of time" | 1
 }
 
 pub data Run { rows: List<Row>, outcome: Outcome }
@@ -31,6 +32,8 @@ fn describe_wave(actions: [Action]) -> List<Text> {
     :create(version) => "create {count} {version}"
     :retire(version) => "retire {count} {version}"
     :pass(version) => "{version} passed"
+    :abort(version, cause) => "abort {version} ({cause.name})"
+    :roll_back_to(version) => "rollback to {version}"
   })
 }
 
@@ -54,19 +57,22 @@ fn judge(cluster: Cluster, environment: Environment, is_last_tick: Bool = false)
     return if is_last_tick { :out_of_time } else { none }
   }
 
-  if cluster.controller.is_done() { :done } else { :stalled }
+  if not cluster.controller.is_done() { return :stalled }
+  if cluster.controller.is_backed_out { :backed_out } else { :done }
 }
 
 fn with_outcome(take row: Row, outcome: Outcome?, controller: Controller) -> Row {
   reached = outcome else return row
   row.notes.push(reached.note)
-  if reached != :done { row.reasons = stall.explain(controller) }
+  if reached is :stalled | :out_of_time { row.reasons = stall.explain(controller) }
   row
 }
 
 // Applies the event, and returns a note on it.
 fn apply_with_note(edit cluster: Cluster, due: Scheduled) -> Text {
   cluster.apply(due.event) catch NothingToRollBack(_) {
+    // Whoever wrote the scenario couldn't know that an abort would get there first.
+    if cluster.controller.has_ever_aborted { return "nothing to roll back" }
     fail due.line.mistake("there's no release to roll back")
   }
 
