@@ -36,7 +36,7 @@ table group_of(state: ledger.State, is_new: Bool, is_silent: Bool) -> Group {
   _                                    | _     | _    => :starting_new
 }
 
-pub type Cause = failed
+pub type Cause = failed | deadline
 
 pub type Action =
   | create(Version)
@@ -372,7 +372,11 @@ pub fn Controller.step(edit self) -> Action? {
 pub fn Controller.judge(edit self) -> List<Action> {
   if @rollout.stage == :finished { return [] }
   if @rollout.guard is not none and @count(:failed_new) > 0 { return @abort(:failed) }
-  if @rollout.tick(@count(:ready_new), @limits.desired) { [:pass(@version)] } else { [] }
+
+  var actions = List<Action>()
+  if @rollout.tick(@count(:ready_new), @limits.desired) { actions.push(:pass(@version)) }
+  if @rollout.is_overdue() { actions.append(@abort(:deadline)) }
+  actions
 }
 
 // Orders all that the limits allow for now. That's one wave.

@@ -298,3 +298,21 @@ test "a silent host's failure only aborts a release once that host answers" {
   controller.hear_all(failing: ["v2"])
   expect controller.wave() == "failed <v1 -v2"
 }
+
+test "a release can pass and miss its deadline in one tick" {
+  var controller = running(surge: 1, unavailable: 0)
+  controller.release("v2", Guard { canary: 1, deadline: 1 })
+  expect controller.wave() == "+v2"
+  controller.hear_all()
+  expect controller.wave() == "passed deadline <v1 -v2"
+}
+
+test "a rollback begins a deadline afresh" {
+  var controller = running(surge: 0, unavailable: 0)
+  controller.release("v2", Guard { deadline: 2 })
+  for _ in 0..2 { expect controller.wave() == "" }
+  controller.release("v3")
+  for _ in 0..5 { expect controller.wave() == "" }
+  expect controller.roll_back()
+  for expected in ["", "", "deadline <v1"] { expect controller.wave() == expected }
+}

@@ -425,3 +425,172 @@ test "the exit code is 4 just if the run is done and an abort last set the versi
     }
   })
 }
+
+test "a canary soaks and passes, and its release finishes before the deadline" with scenarios {
+  input = """
+    running v1
+    replicas 4
+    surge 2
+    unavailable 1
+    at 1 release v2 canary 1 soak 10 deadline 26
+    """
+
+  expected = """
+     tick   v1   v2  ready  known  floor  total  counted  ceiling
+    start  4/4    .      4      4      3      4        4        6  done
+        1  4/4    .      4      3      3      4        5        6  release v2 canary 1 soak 10 deadline 26, retire 1 v1, create 1 v2
+        2  3/4  0/1      3      3      3      5        5        6
+        3  3/3  0/1      3      3      3      4        5        6
+        4  3/3  0/1      3      3      3      4        4        6
+        5  3/3  1/1      4      3      3      4        4        6
+        6  3/3  1/1      4      4      3      4        4        6
+       16  3/3  1/1      4      3      3      4        6        6  v2 passed, retire 1 v1, create 2 v2
+       17  2/3  1/3      3      3      3      6        6        6
+       18  2/2  1/3      3      3      3      5        6        6
+       19  2/2  1/3      3      3      3      5        6        6  create 1 v2
+       20  2/2  3/4      5      3      3      6        6        6
+       21  2/2  3/4      5      3      3      6        6        6  retire 2 v1
+       22  0/2  3/4      3      3      3      6        6        6
+       23    .  4/4      4      3      3      4        6        6
+       24    .  4/4      4      4      3      4        4        6  done
+    """
+
+  expect_table(input, expected, exit_code: 0)
+}
+
+test "an abort goes back past a release that never finished" with scenarios {
+  input = """
+    running v1
+    replicas 2
+    surge 2
+    version v3 broken
+    version v4 broken
+    at 1 release v2
+    at 15 release v3
+    at 25 release v4 deadline 50
+    at 45 rollback
+    """
+
+  expected = """
+     tick   v1   v2   v3   v4  ready  known  floor  total  counted  ceiling
+    start  2/2    .    .    .      2      2      2      2        2        4  done
+        1  2/2    .    .    .      2      2      2      2        4        4  release v2, create 2 v2
+        2  2/2  0/2    .    .      2      2      2      4        4        4
+        5  2/2  2/2    .    .      4      2      2      4        4        4
+        6  2/2  2/2    .    .      4      2      2      4        4        4  retire 2 v1
+        7  0/2  2/2    .    .      2      2      2      4        4        4
+        8    .  2/2    .    .      2      2      2      2        4        4
+        9    .  2/2    .    .      2      2      2      2        2        4  done
+       15    .  2/2    .    .      2      2      2      2        4        4  release v3, create 2 v3
+       16    .  2/2  0/2    .      2      2      2      4        4        4
+       20    .  2/2  0/2    .      2      2      2      4        4        4  stalled
+           - v3 has 2 instances not ready
+           - can't retire 2 old instances: 2 known ready, and the floor is 2
+       25    .  2/2  0/2    .      2      2      2      4        4        4  release v4 deadline 50, retire 2 v3
+       27    .  2/2    .    .      2      2      2      2        4        4
+       28    .  2/2    .    .      2      2      2      2        4        4  create 2 v4
+       29    .  2/2    .  0/2      2      2      2      4        4        4
+       33    .  2/2    .  0/2      2      2      2      4        4        4  abort v4 (failed), rollback to v2, retire 2 v4
+       35    .  2/2    .    .      2      2      2      2        4        4
+       36    .  2/2    .    .      2      2      2      2        2        4  done
+       45    .  2/2    .    .      2      2      2      2        4        4  rollback to v1, create 2 v1
+       46  0/2  2/2    .    .      2      2      2      4        4        4
+       49  2/2  2/2    .    .      4      2      2      4        4        4
+       50  2/2  2/2    .    .      4      2      2      4        4        4  retire 2 v2
+       51  2/2  0/2    .    .      2      2      2      4        4        4
+       52  2/2    .    .    .      2      2      2      2        4        4
+       53  2/2    .    .    .      2      2      2      2        2        4  done
+    """
+
+  expect_table(input, expected, exit_code: 0)
+}
+
+test "a stalled run goes on until its deadline aborts the release" with scenarios {
+  input = """
+    running v1
+    replicas 4
+    surge 0
+    at 1 release v2 canary 2 deadline 30
+    """
+
+  expected = """
+     tick   v1  v2  ready  known  floor  total  counted  ceiling
+    start  4/4   .      4      4      4      4        4        4  done
+        1  4/4   .      4      4      4      4        4        4  release v2 canary 2 deadline 30, stalled
+           - v2 is on trial, with 0 of 2 known ready
+           - surge and unavailable are both 0, which leaves no room for a swap
+           - can't create 2 more of v2: 4 counted, and the ceiling is 4
+           - can't retire 2 old instances: 4 known ready, and the floor is 4
+       31  4/4   .      4      4      4      4        4        4  abort v2 (deadline), rollback to v1, done
+    """
+
+  expect_table(input, expected, exit_code: 4)
+}
+
+test "a rollback begins a trial afresh, and releasing the wanted version ignores its parts"
+    with scenarios {
+  input = """
+    running v1
+    replicas 3
+    surge 3
+    at 1 release v2 canary 1 soak 12
+    at 10 replicas 5
+    at 12 release v3 canary 1
+    at 13 rollback
+    at 16 release v2 deadline 1
+    """
+
+  expected = """
+     tick   v1   v2   v3  ready  known  floor  total  counted  ceiling
+    start  3/3    .    .      3      3      3      3        3        6  done
+        1  3/3    .    .      3      3      3      3        4        6  release v2 canary 1 soak 12, create 1 v2
+        2  3/3  0/1    .      3      3      3      4        4        6
+        5  3/3  1/1    .      4      3      3      4        4        6
+        6  3/3  1/1    .      4      3      3      4        4        6  retire 1 v1
+        7  2/3  1/1    .      3      3      3      4        4        6
+        8  2/2  1/1    .      3      3      3      3        4        6
+        9  2/2  1/1    .      3      3      3      3        3        6
+       10  2/2  1/1    .      3      3      5      3        3        8  replicas 5
+       12  2/2  1/1    .      3      3      5      3        4        8  release v3 canary 1, create 1 v3
+       13  2/2  1/1  0/1      3      3      5      4        4        8  rollback to v2, retire 1 v3
+       15  2/2  1/1    .      3      3      5      3        4        8
+       16  2/2  1/1    .      3      3      5      3        3        8  release v2 deadline 1
+       25  2/2  1/1    .      3      3      5      3        7        8  v2 passed, create 4 v2
+       26  2/2  1/5    .      3      3      5      7        7        8
+       29  2/2  5/5    .      7      3      5      7        7        8
+       30  2/2  5/5    .      7      5      5      7        7        8  retire 2 v1
+       31  0/2  5/5    .      5      5      5      7        7        8
+       32    .  5/5    .      5      5      5      5        7        8
+       33    .  5/5    .      5      5      5      5        5        8  done
+    """
+
+  expect_table(input, expected, exit_code: 0)
+}
+
+test "a release that finishes in the tick of its deadline isn't aborted" with scenarios {
+  input = """
+    running v1
+    replicas 2
+    at 1 release v2 canary 1 deadline 13
+    """
+
+  expected = """
+     tick   v1   v2  ready  known  floor  total  counted  ceiling
+    start  2/2    .      2      2      2      2        2        3  done
+        1  2/2    .      2      2      2      2        3        3  release v2 canary 1 deadline 13, create 1 v2
+        2  2/2  0/1      2      2      2      3        3        3
+        5  2/2  1/1      3      2      2      3        3        3
+        6  2/2  1/1      3      2      2      3        3        3  v2 passed, retire 1 v1
+        7  1/2  1/1      2      2      2      3        3        3
+        8  1/1  1/1      2      2      2      2        3        3
+        9  1/1  1/1      2      2      2      2        3        3  create 1 v2
+       10  1/1  1/2      2      2      2      3        3        3
+       13  1/1  2/2      3      2      2      3        3        3
+       14  1/1  2/2      3      2      2      3        3        3  retire 1 v1
+       15  0/1  2/2      2      2      2      3        3        3
+       16    .  2/2      2      2      2      2        3        3
+       17    .  2/2      2      2      2      2        2        3  done
+    """
+
+  expect_table(input, expected, exit_code: 0)
+}

@@ -3,8 +3,9 @@ import ./controller { Count }
 
 // What a guarded release asks for.
 pub data Guard {
-  canary: Count? = none,  // how many instances to try it on, if not all
-  soak: Count = 0,        // ticks that they have to stay ready for
+  canary: Count? = none,    // how many instances to try it on, if not all
+  soak: Count = 0,          // ticks that they have to stay ready for
+  deadline: Count? = none,  // ticks that the whole release has to finish in
 }
 
 pub type Stage =
@@ -16,6 +17,7 @@ pub type Stage =
 pub type Rollout {
   pub readonly guard: Guard?,  // This is dropped once the release has finished.
   pub readonly stage: Stage,
+  pub readonly age: Int = 0,  // ticks judged so far, including the one in which it began
 }
 
 pub fn Rollout.new(guard: Guard?) -> Rollout {
@@ -36,9 +38,14 @@ pub fn Rollout.trial_size(self, desired: Count) -> Count? {
   min(@guard?.canary else desired, desired)
 }
 
+pub fn Rollout.has_deadline(self) -> Bool { @guard?.deadline is not none }
+
+pub fn Rollout.is_overdue(self) -> Bool { @guard?.deadline is some(ticks) and @age > ticks }
+
 // Lets one tick pass, in which `ready` of its instances are known to be ready. Returns true if that
 // passes its trial.
 pub fn Rollout.tick(edit self, ready: Int, desired: Count) -> Bool {
+  @age += 1
   has_passed = @soak(ready, desired)
   if @stage == :replacing and 0 < desired <= ready {
     @stage = :finished

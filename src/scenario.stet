@@ -94,6 +94,7 @@ fn Line.guard(self) -> Guard {
     match words {
       ["canary", count] => guard.canary = @number(count, least: 1)
       ["soak", ticks] => guard.soak = @number(ticks)
+      ["deadline", ticks] => guard.deadline = @number(ticks, least: 1)
       else => fail @unknown_event()
     }
 

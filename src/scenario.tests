@@ -53,7 +53,7 @@ test "every event is read, and they're put in order by tick and then by line" {
       at 16 restart h1
       at 17 fail 2 v3
       at 18 recover v1
-      at 19 release v2 soak 1000000 canary 1
+      at 19 release v2 soak 1000000 deadline 7 canary 1
       at 20 release v3 soak 0
       """
   )
@@ -71,8 +71,8 @@ test "every event is read, and they're put in order by tick and then by line" {
     :restart(0),
     :sicken(2, "v3"),
     :recover("v1"),
-    :release("v2", Guard { canary: 1, soak: 1_000_000 }),
-    :release("v3", Guard { canary: none, soak: 0 }),
+    :release("v2", Guard { canary: 1, soak: 1_000_000, deadline: 7 }),
+    :release("v3", Guard { canary: none, soak: 0, deadline: none }),
   ]
 
   expect scenario.events.map(scheduled => scheduled.event) == expected
@@ -110,6 +110,7 @@ test "a mistake is named, with its line" {
 test "a release's parts are checked" {
   (words, message) = each(
     ("canary 0", "expected a number from 1 to 1,000,000, not '0'"),
+    ("deadline 0", "expected a number from 1 to 1,000,000, not '0'"),
     ("soak 1000001", "expected a number from 0 to 1,000,000, not '1000001'"),
     ("soak 1 canary", "'release v2 soak 1 canary' isn't an event"),
     ("v3", "'release v2 v3' isn't an event"),
@@ -137,7 +138,7 @@ const settings: List<Text> = [
 ]
 
 const parts: List<Text> = ["startup 3", "startup 9", "drain 1", "drain 4", "broken"]
-const guard_parts: List<Text> = ["canary 1", "canary 2", "soak 0", "soak 9"]
+const guard_parts: List<Text> = ["canary 1", "canary 2", "soak 0", "soak 9", "deadline 5"]
 
 test "whatever is given twice is refused, even with the same or the default value" (
   picks: List<u8>,
@@ -160,7 +161,7 @@ test "two versions may each have the same part" {
 
 const vocabulary: List<Text> = [
   "\n", "at", "version", "v1", "startup", "broken", "delay", "3..1", "..", "0", "7", "fail", "cut",
-  "h0", "h1", "loss", "%", "-9223372036854775808", "é", "release", "canary", "soak",
+  "h0", "h1", "loss", "%", "-9223372036854775808", "é", "release", "canary", "soak", "deadline",
 ]
 
 test "no jumble of words causes a panic" (picks: List<u8>) {

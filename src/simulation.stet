@@ -51,8 +51,9 @@ fn tick_with_notes(edit cluster: Cluster, environment: Environment) -> List<Text
   notes + describe_wave(actions)
 }
 
-// Returns none while there's still something to wait for.
+// Returns none while there's still something to wait for, other than a deadline.
 fn judge(cluster: Cluster, environment: Environment, is_last_tick: Bool = false) -> Outcome? {
+  if is_last_tick and cluster.controller.rollout.has_deadline() { return :out_of_time }
   if not cluster.is_at_rest(environment) {
     return if is_last_tick { :out_of_time } else { none }
   }
@@ -105,7 +106,11 @@ pub fn run(scenario: Scenario) -> Run uses nothing {
       shown = outcome
     }
 
-    if outcome is some(final) and next_event == events.size { return Run { rows, outcome: final } }
+    has_more_to_come = next_event < events.size or cluster.controller.rollout.has_deadline()
+    if outcome is some(final) and (tick == last_tick or not has_more_to_come) {
+      return Run { rows, outcome: final }
+    }
+
     tick += 1
   }
 }

@@ -98,8 +98,13 @@ pub fn explain(controller: Controller) -> List<Text> {
     return trial + causes(controller) + obstacles(controller)
   }
 
-  // A run can be out of time just after a fault that the controller hasn't heard of yet.
   if controller.is_done() {
+    // Any other count would have finished the release, and so ended its deadline.
+    if controller.rollout.has_deadline() {
+      return ["{controller.version} can't finish while replicas is 0"]
+    }
+
+    // A run can be out of time just after a fault that the controller hasn't heard of yet.
     return ["the controller sees nothing to do, but its reports are behind"]
   }
 

@@ -104,3 +104,21 @@ test "time runs out during a soak, even if every instance has been replaced" {
   expect ending("patience 99; at 1 release v2 soak 500")
     == "out of time\nv2 is on trial, with 4 of 4 known ready"
 }
+
+test "a stalled run is out of time if its patience ends before its deadline" {
+  stuck = "capacity 2; at 1 release v2 canary 1 deadline 50"
+  expect ending("{stuck}; patience 50") == "done"
+  expect ending("{stuck}; patience 49") == """
+    out of time
+    v2 is on trial, with 0 of 1 known ready
+    can't create 1 more of v2: every host is full
+    can't retire 1 old instance: 4 known ready, and the floor is 4
+    """
+}
+
+test "a deadline is still pending while replicas is 0" {
+  release = "patience 50; at 1 release v2 canary 1 deadline 500"
+  expect ending("{release}; at 1 replicas 0")
+    == "out of time\nv2 is on trial, with 0 of 0 known ready"
+  expect ending("{release}; at 8 replicas 0") == "out of time\nv2 can't finish while replicas is 0"
+}
