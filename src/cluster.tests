@@ -2,6 +2,7 @@
 // instances after every tick, with counts and limits that are worked out here.
 import ./protocol { Status }
 import ./reasons
+import ./releases
 import ./stall
 
 const versions: List<Text> = ["quick", "slow", "broken"]
@@ -26,6 +27,8 @@ type Trial {
   promised: Int = 0,  // The floor, or as much of it as has been reached.
   gone: Set<(Int, Int)> = Set(),
   ceilings: List<Int> = [],  // one for each tick so far
+  has_guards: Bool = false,  // If so, most releases are guarded.
+  model: releases.Model = releases.Model("quick"),
 }
 
 fn Trial.new(seed: Int, fleet: Fleet) -> Trial {
@@ -69,6 +72,7 @@ fn Trial.random_event(edit self, faults: Faults) -> Event {
   }
 
   match @rng.below(kinds) {
+    0 | 1 if @has_guards and @rng.chance(0.7) => :release(version, releases.random_guard(edit @rng))
     0 | 1 => :release(version, none)
     2 => :rollback
     3 => :replicas(@rng.between(0, @fleet.most_replicas))
@@ -95,13 +99,49 @@ fn Cluster.instances(self) -> Map<(Int, Int), (Version, Status)> {
   all
 }
 
+// Every instance of the version that's counted.
+fn Cluster.count_of(self, version: Str) -> Int {
+  @controller.ledgers.sum(ledger => ledger.entries.count((_, entry) => entry.version == version))
+}
+
+fn Cluster.count_ready_old(self, version: Str) -> Int {
+  @controller.known_ready() - releases.count_known(@controller.ledgers, version, :ready)
+}
+
+// Lets one tick pass, and compares its decisions with the model's. Returns the orders that follow.
+fn Trial.modeled_tick(edit self) -> List<Action> {
+  var heard = copy @cluster
+  heard.hear_reports(@environment)
+  desired = heard.controller.limits.desired
+  decisions = @model.tick(heard.controller.ledgers, desired)
+  actions = @cluster.tick(@environment)
+  controller = @cluster.controller
+  version = @model.version()
+  expect actions.first_items(decisions.size) == decisions and controller.version == version
+  expect controller.trial_size() == @model.canaries(desired)
+  expect (controller.rollout.stage is :soaking(_)) == @model.is_soaking()
+  expect controller.rollout.has_deadline() == @model.awaits_deadline()
+  expect controller.has_ever_aborted == @model.has_aborted
+  expect controller.is_backed_out == @model.was_set_by_abort
+
+  if @model.canaries(desired) is some(canaries) {
+    real = @cluster.instances().values().count(pair => pair.0 == version)
+    expect real <= @cluster.count_of(version) <= max(heard.count_of(version), canaries)
+    expect @cluster.count_ready_old(version)
+      >= min(heard.count_ready_old(version), desired - canaries)
+  }
+
+  copy actions[decisions.size..]
+}
+
 fn Trial.checked_tick(edit self, event: Event?, faults: Faults) {
   before = @cluster.instances()
   if event is some(happening) {
     @cluster.apply(happening) catch NothingToRollBack(_) {}
+    @model.apply(happening)
   }
 
-  actions = @cluster.tick(@environment)
+  actions = if @has_guards { @modeled_tick() } else { @cluster.tick(@environment) }
   after = @cluster.instances()
   controller = @cluster.controller
   Limits { desired, surge, unavailable } = controller.limits
@@ -152,6 +192,23 @@ fn Trial.settle(edit self, faults: Faults) {
   panic("the cluster never came to rest")
 }
 
+// Brings back every host, and sets limits that allow a swap.
+fn Trial.mend(edit self, faults: Faults) {
+  for host in 0..@fleet.hosts {
+    @checked_tick(:heal(host), faults)
+    @checked_tick(:restart(host), faults)
+  }
+
+  if @cluster.controller.limits.desired > @room() { @checked_tick(:replicas(@room()), faults) }
+
+  limits = @cluster.controller.limits
+  if limits.unavailable == 0 and limits.desired == @room() {
+    @checked_tick(:unavailable(1), faults)
+  } else if limits.surge + limits.unavailable == 0 {
+    @checked_tick(:surge(1), faults)
+  }
+}
+
 test "whatever came before, the last release finishes once the faults are mended" (
   seed: u32,
   faults: Faults,
@@ -160,22 +217,9 @@ test "whatever came before, the last release finishes once the faults are mended
   set_time_limit(120s)
   var trial = Trial(seed, fleet)
   trial.stir(faults)
-  for host in 0..fleet.hosts {
-    trial.checked_tick(:heal(host), faults)
-    trial.checked_tick(:restart(host), faults)
-  }
-
-  if trial.cluster.controller.limits.desired > trial.room() {
-    trial.checked_tick(:replicas(trial.room()), faults)
-  }
+  trial.mend(faults)
 
   limits = trial.cluster.controller.limits
-  if limits.unavailable == 0 and limits.desired == trial.room() {
-    trial.checked_tick(:unavailable(1), faults)
-  } else if limits.surge + limits.unavailable == 0 {
-    trial.checked_tick(:surge(1), faults)
-  }
-
   version = versions[trial.rng.below(2)]
   trial.checked_tick(:release(version, none), faults)
   trial.checked_tick(:recover(version), faults)
@@ -183,6 +227,27 @@ test "whatever came before, the last release finishes once the faults are mended
 
   expect trial.cluster.controller.is_done()
   expect trial.cluster.instances().values() == List.filled(limits.desired, (version, Status.ready))
+}
+
+test "after any guarded releases, a good one passes and finishes, and a broken one is backed out" (
+  seed: u32,
+  faults: Faults,
+  fleet: Fleet,
+) {
+  set_time_limit(120s)
+  var trial = Trial(seed, fleet)
+  trial.has_guards = true
+  trial.stir(faults)
+  trial.mend(faults)
+
+  desired = trial.cluster.controller.limits.desired
+  guard = Guard { ..releases.random_guard(edit trial.rng), deadline: none }
+  for version in ["good", "broken"] {
+    trial.checked_tick(:release(version, guard), faults)
+    trial.settle(faults)
+    expect trial.cluster.controller.is_done()
+    expect trial.cluster.instances().values() == List.filled(desired, (Text("good"), Status.ready))
+  }
 }
 
 test "the limits hold when they swing while hosts come and go" (seed: u32, fleet: Fleet) {

@@ -24,8 +24,20 @@ fn true_reasons(hosts: [HostView], controller: Controller) -> List<Text> {
   unready_new =
     heard.count(seen => seen.state is :unconfirmed | :starting | :failed and seen.is_new)
   awaited = heard.count(seen => seen.state is :unconfirmed | :retiring)
-  missing = limits.desired - heard.count(seen => seen.state != :retiring and seen.is_new)
-  if counted == limits.desired and ready - ready_old == counted {
+  var missing = limits.desired - heard.count(seen => seen.state != :retiring and seen.is_new)
+  var to_retire = ready_old, sentences = List<(Bool, Text)>()
+  guard = controller.rollout.guard
+  if controller.rollout.stage is :gathering | :soaking(_) {
+    canaries = min(guard?.canary else limits.desired, limits.desired)
+    missing = canaries - hosts.sum(host => host.instances.count(seen => seen.is_new))
+    to_retire -= limits.desired - canaries
+    sentence = "{version} is on trial, with {ready - ready_old} of {canaries} known ready"
+    sentences.push((true, sentence))
+  } else if counted == limits.desired and ready - ready_old == counted {
+    if counted == 0 and guard?.deadline is not none {
+      return ["{version} can't finish while replicas is 0"]
+    }
+
     return ["the controller sees nothing to do, but its reports are behind"]
   }
 
@@ -33,9 +45,8 @@ fn true_reasons(hosts: [HostView], controller: Controller) -> List<Text> {
   room = controller.capacity else Int.max_value()
   full = hosts.count(host => not host.is_silent and host.instances.size >= room)
   cant_create = "can't create {missing} more of {version}"
-  cant_retire = "can't retire {plural(ready_old, "old instance")}"
+  cant_retire = "can't retire {plural(to_retire, "old instance")}"
 
-  var sentences = List<(Bool, Text)>()
   for index, host in hosts {
     held = plural(host.instances.size, "instance")
     sentence = "h{index + 1} is silent, with {held} counted but not known to be ready"
@@ -60,7 +71,7 @@ fn true_reasons(hosts: [HostView], controller: Controller) -> List<Text> {
       "{cant_create}: every host is full or silent",
     ),
     (
-      ready_old > 0 and ready <= floor,
+      to_retire > 0 and ready <= floor,
       "{cant_retire}: {ready} known ready, and the floor is {floor}",
     ),
   ])
