@@ -6,6 +6,7 @@ import ./controller { Limits }
 import ./host { Behavior }
 import ./network { Conditions }
 import ./reasons
+import ./releases
 import ./scenario
 import ./timeline
 
@@ -45,7 +46,20 @@ fn draw_cue(edit rng: random.Rng, tick: Int, hosts: Size) -> Cue {
   Cue { tick, event, words }
 }
 
-// The versions that a rollback would go back through, ending with the one that's wanted.
+// Writes a guard's parts in a random order, and leaves out a soak of 0 if it can.
+fn guarded_cue(edit rng: random.Rng, tick: Int) -> Cue {
+  version = names[rng.below(names.size)]
+  guard = releases.random_guard(edit rng)
+  var parts = List<Text>()
+  if guard.canary is some(count) { parts.push("canary {count}") }
+  if guard.deadline is some(ticks) { parts.push("deadline {ticks}") }
+  if guard.soak > 0 or parts.is_empty() { parts.push("soak {guard.soak}") }
+  rng.shuffle(edit parts)
+  Cue { tick, event: :release(version, guard), words: "release {version} {parts.join(" ")}" }
+}
+
+// The versions that a rollback would go back through, ending with the one that's wanted, if there
+// has been no abort.
 fn standing_releases(cues: [Cue]) -> List<Text> {
   var standing: List<Text> = ["v1"]
   for cue in cues {
@@ -56,12 +70,13 @@ fn standing_releases(cues: [Cue]) -> List<Text> {
   standing
 }
 
-fn Plan.new(seed: Int) -> Plan {
+fn Plan.new(seed: Int, has_guards: Bool) -> Plan {
   var rng = random.new(seed), cues = List<Cue>(), tick = 0
   hosts = rng.between(1, 3)
   for _ in 0..rng.below(9) {
     tick += [0, 1, 5, 40][rng.below(4)]  // Some events tie, some overlap and some find it at rest.
-    cue = draw_cue(edit rng, tick, hosts)
+    is_guarded = has_guards and rng.chance(0.3)
+    cue = if is_guarded { guarded_cue(edit rng, tick) } else { draw_cue(edit rng, tick, hosts) }
     if cue.event != :rollback or standing_releases(cues).size > 1 { cues.push(cue) }
   }
 
@@ -155,7 +170,7 @@ fn Plan.columns(self, cluster: Cluster, played: Size) -> Text {
   "{tallies.join(" ")} {ready.size} {known} {floor} {real.size} {counted} {ceiling}"
 }
 
-// Notes on the hosts that went silent or came back, and on the orders that were given.
+// Notes on the hosts that went silent or came back, and on what was decided and ordered.
 fn news(before: Controller, after: Controller, actions: [Action]) -> List<Text> {
   var notes = List<Text>()
   for host, ledger in after.ledgers {
@@ -168,6 +183,10 @@ fn news(before: Controller, after: Controller, actions: [Action]) -> List<Text> 
     times = actions.count(other => other == action)
     if action is :create(version) { notes.push_unique("create {times} {version}") }
     if action is :retire(version) { notes.push_unique("retire {times} {version}") }
+    if action is :pass(version) { notes.push("{version} passed") }
+    if action is :abort(version, :failed) { notes.push("abort {version} (failed)") }
+    if action is :abort(version, :deadline) { notes.push("abort {version} (deadline)") }
+    if action is :roll_back_to(version) { notes.push("rollback to {version}") }
   }
 
   notes
@@ -196,8 +215,8 @@ fn row_lines(cells: Str, take notes: List<Text>, verdict: Text?, cluster: Cluste
   lines
 }
 
-// Returns the lines below the heading, and the last verdict.
-fn Plan.replay(self) -> (List<Text>, Text) {
+// Returns the lines below the heading, the last verdict and the exit code.
+fn Plan.replay(self) -> (List<Text>, Text, u8) {
   var cluster = Cluster("v1", @limits, @hosts, @capacity, @seed)
   loop {
     _ = cluster.tick(Environment { behaviors: @environment.behaviors })
@@ -210,9 +229,15 @@ fn Plan.replay(self) -> (List<Text>, Text) {
   for tick in 0..=last_tick {
     var notes = List<Text>()
     for cue in @cues.filter(cue => cue.tick == tick) {
-      cluster.apply(cue.event)
       played += 1
-      notes.push(if cue.event == :rollback { "rollback to {@wanted(played)}" } else { cue.words })
+      cluster.apply(cue.event) catch NothingToRollBack(_) {
+        notes.push("nothing to roll back")
+        continue
+      }
+
+      notes.push(
+        if cue.event == :rollback { "rollback to {@wanted(cluster, played)}" } else { cue.words }
+      )
     }
 
     before = cluster.controller
@@ -220,7 +245,12 @@ fn Plan.replay(self) -> (List<Text>, Text) {
     notes.append(news(before, cluster.controller, actions))
 
     var verdict: Text? = if tick == last_tick { "out of time" } else { none }
-    if cluster.is_at_rest(@environment) { verdict = verdict_at_rest(cluster, @wanted(played)) }
+    if cluster.is_at_rest(@environment) {
+      verdict = verdict_at_rest(cluster, @wanted(cluster, played))
+    }
+
+    is_deadline_pending = cluster.controller.rollout.has_deadline()
+    if is_deadline_pending and tick == last_tick { verdict = "out of time" }
 
     columns = @columns(cluster, played)
     is_verdict_news = verdict is not none and verdict != last_verdict
@@ -230,35 +260,41 @@ fn Plan.replay(self) -> (List<Text>, Text) {
       last_verdict = verdict
     }
 
-    if played == @cues.size and verdict is some(final) { return (lines, final) }
+    if is_deadline_pending and tick < last_tick { continue }
+    if played == @cues.size and verdict is some(final) {
+      if final != "done" { return (lines, final, 1) }
+      return (lines, final, if cluster.controller.is_backed_out { 4 } else { 0 })
+    }
   }
 
   panic("the last tick always has a verdict")
 }
 
-fn Plan.wanted(self, played: Size) -> Text {
+// Where an abort lands is compared with a model in cluster.tests.
+fn Plan.wanted(self, cluster: Cluster, played: Size) -> Text {
+  if cluster.controller.has_ever_aborted { return cluster.controller.version }
   standing_releases(@cues[..played]).last() else panic("v1 is never rolled back")
 }
 
 // Returns the table's lines, with one space between columns, and how the run ended.
-fn printed(text: Str) -> (List<Text>, Text) {
+fn printed(text: Str) -> (List<Text>, Outcome) {
   parsed = scenario.parse(text)
   Run { rows, outcome } = run(parsed)
   output = timeline.format(parsed.versions, rows)
-  (output.lines().map(line => line.words().list().join(" ")), outcome.note)
+  (output.lines().map(line => line.words().list().join(" ")), outcome)
 }
 
 test "every printed row, verdict and reason is what a replay finds" (seed: u32) {
-  plan = Plan(seed)
+  plan = Plan(seed, has_guards: each(false, true))
   (lines, outcome) = printed(plan.written())
   heading = "tick {versions_in(plan.cues).join(" ")} ready known floor total counted ceiling"
-  (expected_lines, expected_outcome) = plan.replay()
+  (expected_lines, verdict, exit_code) = plan.replay()
   expect lines[0] == heading
   expect lines[1..] == expected_lines
-  expect outcome == expected_outcome
+  expect outcome.note == verdict and outcome.exit_code == exit_code
 
   // However a run stops short, the last thing that it prints is a reason.
-  expect lines[lines.size - 1].starts_with("- ") == (outcome != "done")
+  expect lines[lines.size - 1].starts_with("- ") == (verdict != "done")
 }
 
 test "a second stall is reported, with its own reasons" {
