@@ -5,6 +5,7 @@ import random
 import ./controller {
   Action, Controller, Count, Limits, confirmed_in, creations_fit, fits, has_no_unready_old,
   have_no_news, keep_all_of, keep_floor, ready_in, retire_failed_first, retire_none, total_in,
+  know_of_failure,
 }
 import ./host { Behavior, Host }
 import ./ledger { Ledger, confirmed_on }
@@ -303,8 +304,15 @@ pub fn Cluster.tick(edit self, environment: Environment) -> List<Action> {
   // The limits and the version that these claims go by are the user's, unless a guard aborts.
   spec limits = old @controller.limits
   claim @controller.limits == limits
-  claim @controller.version == old @controller.version
-    or (old @controller.rollout.guard is not none and @controller.is_backed_out)
+  claim @controller.goes_on_from(old @controller)
+    or (old @controller.rollout.guard is not none
+      and @controller.has_backed_out_of(old @controller)
+      and @controller.is_backed_out)
+
+  // No release is left guarded, and so unfinished, after its deadline or a known failure.
+  claim @controller.rollout.is_in_time()
+  claim @controller.rollout.guard is none
+    or not know_of_failure(@controller.ledgers, @controller.version)
 
   // Whatever the network does, the controller counts every instance that really exists.
   claim running_on(@sites) <= total_in(@controller.ledgers) by {

@@ -129,6 +129,35 @@ spec fn keep_no_failed(ledgers: [Ledger]) -> Bool {
   every ledger in ledgers { ledger.is_silent or ledger.keeps_no_failed() }
 }
 
+// An unretired instance of this version was last reported as failed, by a host that's answering.
+pub spec fn know_of_failure(ledgers: [Ledger], version: Str) -> Bool {
+  not every ledger in ledgers {
+    ledger.is_silent
+      or every _, entry in ledger.entries { entry.version != version or entry.state != :failed }
+  }
+}
+
+pub spec fn Controller.wants_same_as(self, earlier: Controller) -> Bool {
+  @version == earlier.version and identical(@earlier_releases, earlier.earlier_releases)
+}
+
+// The same release is wanted, one tick later.
+pub spec fn Controller.goes_on_from(self, earlier: Controller) -> Bool {
+  @wants_same_as(earlier) and @rollout.is_a_tick_after(earlier.rollout)
+}
+
+// Releases have been undone since then, just as far as the latest one that had finished.
+pub spec fn Controller.has_backed_out_of(self, earlier: Controller) -> Bool {
+  standing = earlier.earlier_releases
+  landing = @earlier_releases.size
+  landing < standing.size
+    and identical(@earlier_releases[..], standing[..landing])
+    and @version == standing[landing].version
+    and @rollout.stage == :finished
+    and standing[landing].rollout.stage == :finished
+    and every later in landing + 1..standing.size { standing[later].rollout.stage != :finished }
+}
+
 // Every instance that's counted is of the wanted version, and is known to be ready.
 pub spec fn Controller.has_only_ready_new(self) -> Bool {
   every ledger in @ledgers {
@@ -168,8 +197,26 @@ pub fn Controller.roll_back(edit self) -> Bool {
 
 // Undoes releases back to the latest one that finished.
 fn Controller.abort(edit self, cause: Cause) -> List<Action> {
+  proved require @rollout.stage != :finished
+  claim @has_backed_out_of(old self) and @is_backed_out
+  claim identical(@ledgers, old @ledgers) and @limits == old @limits
+
   aborted = @version
+  spec standing = @earlier_releases
   while @rollout.stage != :finished {
+    invariant @earlier_releases.size <= standing.size
+    invariant identical(@earlier_releases[..], standing[..@earlier_releases.size])
+    invariant every later in @earlier_releases.size..standing.size {
+      standing[later].rollout.stage != :finished or later == @earlier_releases.size
+    }
+
+    invariant if standing.get(@earlier_releases.size) is some(release) {
+      @version == release.version
+        and (@rollout.stage == :finished) == (release.rollout.stage == :finished)
+    } else {
+      @rollout.stage != :finished
+    }
+
     if not @roll_back() { panic("the first version counts as finished") }
   }
 
@@ -370,6 +417,26 @@ pub fn Controller.step(edit self) -> Action? {
 
 // Judges the wanted release by this tick's reports.
 pub fn Controller.judge(edit self) -> List<Action> {
+  spec was = old @rollout
+  claim identical(@ledgers, old @ledgers) and @limits == old @limits
+  claim @goes_on_from(old self)
+    or (was.guard is not none and @has_backed_out_of(old self) and @is_backed_out)
+  claim @rollout.is_in_time()
+
+  // A failure always aborts a guarded release, and nothing else does before its deadline.
+  claim if was.guard is some(guard) {
+    if know_of_failure(@ledgers, old @version) {
+      @has_backed_out_of(old self)
+    } else {
+      @goes_on_from(old self) or (guard.deadline is some(ticks) and was.age >= ticks)
+    }
+  }
+
+  // A release only finishes with the desired count known to be ready.
+  claim if @goes_on_from(old self) and was.stage != :finished and @rollout.stage == :finished {
+    0 < @limits.desired <= @count(:ready_new)
+  }
+
   if @rollout.stage == :finished { return [] }
   if @rollout.guard is not none and @count(:failed_new) > 0 { return @abort(:failed) }
 
@@ -390,6 +457,8 @@ pub fn Controller.reconcile(edit self) -> List<Action> {
   claim has_no_unready_old(@ledgers, @version)
   claim retire_failed_first(@ledgers, old @ledgers, @version)
   claim @has_ordered_all()
+  claim @wants_same_as(old self) and identical(@rollout, old @rollout)
+  claim know_of_failure(old @ledgers, @version) or not know_of_failure(@ledgers, @version)
 
   var actions = List<Action>()
   while @step() is some(action) {

@@ -19,6 +19,26 @@ pub type Rollout {
   pub readonly stage: Stage,
   pub readonly age: Int = 0,  // ticks judged so far, including the one in which it began
 }
+  claim if @is_on_trial() { @guard is not none }
+  claim if @stage == :finished { @guard is none }
+
+pub spec fn Rollout.is_on_trial(self) -> Bool { @stage is :gathering | :soaking(_) }
+
+// The lesser of `canary` and `replicas`.
+pub spec fn Rollout.canaries(self, desired: Int) -> Int {
+  if @guard?.canary is some(canary) and canary < desired { canary } else { desired }
+}
+
+// Until it finishes, a release keeps its guard, and each tick brings its deadline nearer.
+pub spec fn Rollout.is_a_tick_after(self, earlier: Rollout) -> Bool {
+  @stage == :finished or (@guard == earlier.guard and @age == earlier.age + 1)
+}
+
+// A release that began in tick t has an age of 1 when that tick ends, so its age would first be
+// above a deadline of d at the end of tick t + d.
+pub spec fn Rollout.is_in_time(self) -> Bool {
+  if @guard?.deadline is some(ticks) { @age <= ticks } else { true }
+}
 
 pub fn Rollout.new(guard: Guard?) -> Rollout {
   Rollout { guard, stage: if guard is none { :replacing } else { :gathering } }
@@ -34,6 +54,12 @@ pub fn Rollout.resumed(self) -> Rollout {
 
 // How many instances the release is being tried on, or none if it isn't on trial.
 pub fn Rollout.trial_size(self, desired: Count) -> Count? {
+  claim if result is some(size) {
+    @is_on_trial() and size == @canaries(desired)
+  } else {
+    not @is_on_trial()
+  }
+
   if @stage is :replacing | :finished { return none }
   min(@guard?.canary else desired, desired)
 }
@@ -45,6 +71,12 @@ pub fn Rollout.is_overdue(self) -> Bool { @guard?.deadline is some(ticks) and @a
 // Lets one tick pass, in which `ready` of its instances are known to be ready. Returns true if that
 // passes its trial.
 pub fn Rollout.tick(edit self, ready: Int, desired: Count) -> Bool {
+  claim @is_a_tick_after(old self)
+  claim result == ((old self).is_on_trial() and not @is_on_trial())
+  claim if result { desired > 0 and ready >= (old self).canaries(desired) }
+  claim (@stage == :finished)
+    == (old @stage == :finished or (not @is_on_trial() and desired > 0 and ready >= desired))
+
   @age += 1
   has_passed = @soak(ready, desired)
   if @stage == :replacing and 0 < desired <= ready {
