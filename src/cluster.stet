@@ -3,9 +3,9 @@ part cluster_lemmas
 
 import random
 import ./controller {
-  Action, Controller, Count, Limits, confirmed_in, creations_fit, fits, has_no_unready_old,
-  have_no_news, keep_all_of, keep_floor, ready_in, retire_failed_first, retire_none, total_in,
-  know_of_failure,
+  Action, create_none, Controller, Count, Limits, confirmed_in, creations_fit, fits,
+  has_no_unready_old, have_no_news, keep_all_of, keep_floor, ready_in, retire_failed_first,
+  retire_none, total_in, know_of_failure,
 }
 import ./host { Behavior, Host }
 import ./ledger { Ledger, confirmed_on }
@@ -267,6 +267,7 @@ fn Cluster.hear_reports(edit self, environment: Environment) {
   claim @controller.version == old @controller.version
   claim total_in(@controller.ledgers) <= total_in(old @controller.ledgers)
   claim retire_none(@controller.ledgers, old @controller.ledgers)
+  claim create_none(@controller.ledgers, old @controller.ledgers)
   claim @stopped_only_retired(old self)
   claim if (old self).is_unharmed() {
     @is_unharmed() and confirmed_in(@controller.ledgers) >= confirmed_in(old @controller.ledgers)
@@ -313,6 +314,9 @@ pub fn Cluster.tick(edit self, environment: Environment) -> List<Action> {
   claim @controller.rollout.is_in_time()
   claim @controller.rollout.guard is none
     or not know_of_failure(@controller.ledgers, @controller.version)
+
+  // On trial, no creation takes the count of the wanted version above the canary count.
+  claim @controller.keeps_to_canaries(old @controller.ledgers)
 
   // Whatever the network does, the controller counts every instance that really exists.
   claim running_on(@sites) <= total_in(@controller.ledgers) by {

@@ -80,6 +80,7 @@ spec fn had_turn(site: Site, ledger: Ledger, earlier: Site, before: Ledger) -> B
   site.host.follows(earlier.host)
     and site.stopped_only_retired(earlier, before)
     and ledger.retires_none_since(before)
+    and ledger.next_id == before.next_id
     and (not earlier.is_unharmed(before)
       or (site.is_unharmed(ledger) and stays_confirmed(ledger, before)))
 }

@@ -1,6 +1,6 @@
 // The rules that the controller follows: which instance to create or retire next. It goes only by
 // its ledgers, and never sees the hosts themselves.
-import ./ledger { Entry, Ledger, confirmed_on, ready_on }
+import ./ledger { Entry, Ledger, confirmed_on, ready_on, version_on }
 import ./protocol { Report, Version }
 import ./rollout { Guard, Rollout }
 
@@ -70,6 +70,10 @@ pub spec fn confirmed_in(ledgers: [Ledger]) -> Int { ledgers.sum(ledger => confi
 
 pub spec fn ready_in(ledgers: [Ledger]) -> Int { ledgers.sum(ledger => ready_on(ledger)) }
 
+spec fn version_in(ledgers: [Ledger], version: Str) -> Int {
+  ledgers.sum(ledger => version_on(ledger, version))
+}
+
 spec fn wanted_on(ledger: Ledger) -> Int {
   ledger.entries.values().count(entry => entry.state != :retiring)
 }
@@ -106,6 +110,18 @@ pub spec fn have_no_news(ledgers: [Ledger], earlier: [Ledger]) -> Bool {
 pub spec fn retire_none(ledgers: [Ledger], earlier: [Ledger]) -> Bool {
   ledgers.size == earlier.size
     and every host, ledger in ledgers { ledger.retires_none_since(earlier[host]) }
+}
+
+pub spec fn create_none(ledgers: [Ledger], earlier: [Ledger]) -> Bool {
+  ledgers.size == earlier.size
+    and every host, ledger in ledgers { ledger.next_id == earlier[host].next_id }
+}
+
+// If anything has been created on trial since then, its version is still within the canary count.
+pub spec fn Controller.keeps_to_canaries(self, earlier: [Ledger]) -> Bool {
+  not @rollout.is_on_trial()
+    or create_none(@ledgers, earlier)
+    or version_in(@ledgers, @version) <= @rollout.canaries(@limits.desired)
 }
 
 // If an instance that's reported ready has been retired since then, its host is answering, and the
@@ -233,7 +249,7 @@ pub fn Controller.receive(edit self, host: Size, report: Report) {
 
 pub fn Controller.tick(edit self, timeout: Int) {
   claim keep_all_of(@ledgers, old @ledgers)
-  claim retire_none(@ledgers, old @ledgers)
+  claim retire_none(@ledgers, old @ledgers) and create_none(@ledgers, old @ledgers)
   claim @limits == old @limits and total_in(@ledgers) == total_in(old @ledgers)
 
   for edit ledger in @ledgers { ledger.tick(timeout) }
@@ -309,6 +325,13 @@ pub fn Controller.trial_size(self) -> Count? { @rollout.trial_size(@limits.desir
 // How many more of the wanted version to create, room permitting. A trial counts every one that may
 // exist, even if it's retiring or its host is silent.
 pub fn Controller.count_missing(self) -> Int {
+  claim result
+    == if @rollout.is_on_trial() {
+      @rollout.canaries(@limits.desired) - version_in(@ledgers, @version)
+    } else {
+      @limits.desired - @count_new()
+    }
+
   size = @trial_size() else return @limits.desired - @count_new()
   size - @ledgers.sum(ledger => ledger.entries.count((_, entry) => entry.version == @version))
 }
@@ -366,7 +389,8 @@ fn Controller.retire_one(edit self, group: Group) -> Version {
   claim @limits == old @limits and @version == old @version
   claim total_in(@ledgers) == total_in(old @ledgers)
   claim ready_in(@ledgers) == ready_in(old @ledgers) - Int(group is :ready_old | :ready_new)
-  claim have_no_news(@ledgers, old @ledgers)
+  claim have_no_news(@ledgers, old @ledgers) and create_none(@ledgers, old @ledgers)
+  claim version_in(@ledgers, @version) == version_in(old @ledgers, @version)
   claim group == :unknown or every host, ledger in @ledgers {
     ledger.spares_ready_since((old @ledgers)[host])
       or (not ledger.is_silent and group is :ready_old | :ready_new)
@@ -406,6 +430,12 @@ pub fn Controller.step(edit self) -> Action? {
 
   // Failed instances go before starting ones.
   claim retire_failed_first(@ledgers, old @ledgers, @version)
+
+  // Nothing is created above a trial's canary count.
+  claim @keeps_to_canaries(old @ledgers)
+  claim if create_none(@ledgers, old @ledgers) {
+    version_in(@ledgers, @version) == version_in(old @ledgers, @version)
+  }
 
   if @group_to_shrink() is some(group) { return :retire(@retire_one(group)) }
   if @count_missing() <= 0 or @counted() >= @limits.ceiling() { return none }
@@ -457,6 +487,7 @@ pub fn Controller.reconcile(edit self) -> List<Action> {
   claim has_no_unready_old(@ledgers, @version)
   claim retire_failed_first(@ledgers, old @ledgers, @version)
   claim @has_ordered_all()
+  claim @keeps_to_canaries(old @ledgers)
   claim @wants_same_as(old self) and identical(@rollout, old @rollout)
   claim know_of_failure(old @ledgers, @version) or not know_of_failure(@ledgers, @version)
 
@@ -465,6 +496,7 @@ pub fn Controller.reconcile(edit self) -> List<Action> {
     invariant @version == old @version
     invariant keep_all_of(@ledgers, old @ledgers) and have_no_news(@ledgers, old @ledgers)
     invariant retire_failed_first(@ledgers, old @ledgers, @version)
+    invariant @keeps_to_canaries(old @ledgers)
 
     actions.push(action)
   }

@@ -56,6 +56,11 @@ pub spec fn ready_on(ledger: Ledger) -> Int {
   if ledger.is_silent { 0 } else { confirmed_on(ledger) }
 }
 
+// Every instance of this version that's counted, whatever its state.
+pub spec fn version_on(ledger: Ledger, version: Str) -> Int {
+  ledger.entries.values().count(entry => entry.version == version)
+}
+
 // Whether this instance is counted now, or will be before it's ordered.
 pub spec fn Ledger.allows_for(self, id: Int) -> Bool { id >= @next_id or @entries.has(id) }
 
@@ -122,6 +127,7 @@ pub fn Ledger.create(edit self, version: Str) {
   claim @has_no_news_since(old self) and @retires_none_since(old self)
   claim @entries.size == old @entries.size + 1
   claim ready_on(self) == ready_on(old self)
+  claim version_on(self, version) == version_on(old self, version) + 1
 
   @entries[@next_id] = Entry { version, state: :unconfirmed }
   @next_id += 1
@@ -133,6 +139,7 @@ pub fn Ledger.retire(edit self, id: Int) {
   claim @has_no_news_since(old self)
   claim (old @entries)[id].state == :ready or @spares_ready_since(old self)
   claim @entries.size == old @entries.size
+  claim every version: Text { version_on(self, version) == version_on(old self, version) }
   claim ready_on(self)
     == ready_on(old self) - Int(not @is_silent and (old @entries)[id].state == :ready)
 
