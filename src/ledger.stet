@@ -138,6 +138,12 @@ pub fn Ledger.retire(edit self, id: Int) {
   claim @keeps_all_of(old self)
   claim @has_no_news_since(old self)
   claim (old @entries)[id].state == :ready or @spares_ready_since(old self)
+  claim every version: Text {
+    @spares_starting_since(old self, version)
+      or ((old @entries)[id].version == version
+        and (old @entries)[id].state is :unconfirmed | :starting)
+  }
+
   claim @entries.size == old @entries.size
   claim every version: Text { version_on(self, version) == version_on(old self, version) }
   claim ready_on(self)
