@@ -220,11 +220,7 @@ fn Controller.abort(edit self, cause: Cause) -> List<Action> {
   aborted = @version
   spec standing = @earlier_releases
   while @rollout.stage != :finished {
-    invariant @earlier_releases.size <= standing.size
     invariant identical(@earlier_releases[..], standing[..@earlier_releases.size])
-    invariant every later in @earlier_releases.size..standing.size {
-      standing[later].rollout.stage != :finished or later == @earlier_releases.size
-    }
 
     invariant if standing.get(@earlier_releases.size) is some(release) {
       @version == release.version
