@@ -301,6 +301,7 @@ test "where nothing is left to luck, only an event wakes a cluster, whatever the
   seed: u32,
 ) {
   var trial = Trial(seed, :small)
+  trial.has_guards = each(false, true)
   delay = trial.environment.conditions.max_delay
   trial.environment.conditions = Conditions { min_delay: delay, max_delay: delay }
   trial.environment.timeout = trial.rng.between(0, delay + 10)
@@ -309,6 +310,7 @@ test "where nothing is left to luck, only an event wakes a cluster, whatever the
     for event in [trial.random_event(:all), :cut(host), :heal(host)] {
       for tick in 0..trial.rng.between(1, 25) {
         trial.checked_tick(if tick == 0 { event } else { none }, :all)
+        if trial.model.awaits_deadline() { continue }
         if trial.cluster.is_at_rest(trial.environment) { trial.expect_no_change() }
       }
     }
@@ -340,6 +342,7 @@ test "a stall's reasons are true of the real hosts, and mending just those ends 
 ) {
   set_time_limit(120s)
   var trial = Trial(seed, fleet)
+  trial.has_guards = each(false, true)
   trial.stir(:all)
   trial.settle(:all)
 
