@@ -1,13 +1,13 @@
 # Notes
 
 ## Open questions
-- **Should a trial give up instances that were ordered before it began?** It can begin with more than
-  its canary count, as after a rollback to a release that had passed. They're kept, and those that
-  are still unconfirmed can start during the trial. Only new creations are held to the count.
-- **What does a guarded release say while `replicas` is 0?** With no instances left, the verdict is
-  `done`, even on trial, and a deadline still aborts it. If `patience` runs out first, the reason is
-  the trial's line, or after the trial `v2 can't finish while replicas is 0`. The ticket has no line
-  for that case, and rule 6 needs one.
+- **Should a closed host's starting instance be retired while a failed one is kept on an open host?**
+  The ticket on closing says to retire it, and rule 9 says not to. Rule 9 is kept: a starting or
+  unconfirmed instance of the wanted version waits until it's ready or has failed, or until no failed
+  one is kept. It's replaced meanwhile, and the host's other instances don't wait for it.
+- **Should a stall say that the floor keeps the wanted version on a closed host?** The ticket has no
+  line for that, and they aren't old, so `can't retire` leaves them out. The reasons say why their
+  replacements are missing or unready, and that surge and unavailable are both 0, if they are.
 
 ## Rules that must always hold
 The ceiling is the desired count plus the surge. The floor is the desired count less the number that
@@ -17,10 +17,10 @@ may be unavailable, or 0.
 2. No retirement takes the count of instances known to be ready below my floor.
 3. No healthy instance is retired while an unready old one is left.
 4. An instance that has gone never comes back.
-5. If the hosts can be reached and have room, my version works and my limits allow a swap, I end up
-   with exactly the count and version that I last asked for, once any failed instance has recovered.
-   A very large, lossy fleet may need a longer `timeout` for that. After an abort, the version is the
-   one that it rolled back to.
+5. If the hosts can be reached, the open ones have room, my version works and my limits allow a swap,
+   I end up with exactly the count and version that I last asked for, once any failed instance has
+   recovered. A very large, lossy fleet may need a longer `timeout` for that. After an abort, the
+   version is the one that it rolled back to.
 6. If a release stops short, I'm told why.
 7. The same scenario and seed always print the same thing.
 8. A host that has reported for 1,000 ticks with no late report goes silent after exactly the usual
@@ -32,18 +32,22 @@ may be unavailable, or 0.
 11. No tick ends with a guarded release still wanted and unfinished after its deadline or a known
     failure. An abort only lands on a release that finished, or the `running` version.
 12. Trials and aborts keep to my ceiling and floor.
+13. A host never has an instance when it's noted empty, and gets none until I open it, however late,
+    lost or repeated the messages are.
+14. A run never ends done with an instance on a closed host.
+15. For a healthy service, closing a host ends done whenever a release onto the open hosts would.
 
 ## Other rules
 - Every version but the one that's wanted now is old. The controller retires unready old instances,
-  then healthy old ones, then any surplus of the wanted version: failed first, then starting or
-  unconfirmed, then ready. Within a kind, it takes the host with the most of that kind alone, then
-  the lowest-numbered, and its newest.
+  then those on closed hosts, then healthy old ones, then any surplus of the wanted version: failed
+  first, then starting or unconfirmed, then ready. Those on closed hosts go in that same order. Within
+  a kind, it takes the host with the most of that kind alone, then the lowest-numbered, and its newest.
 - An unconfirmed, starting or failed instance is unready. A broken version's instance has failed once
   its startup is over. One that's reported as starting after `recover` no longer counts as failed.
 - A retirement is never taken back, even by a rollback.
 - Unready old instances are all retired at once, even if that leaves nothing to recover.
-- An unready instance of the wanted version isn't replaced, even if it has failed. It stalls the
-  release. Only a guarded release that hasn't finished rolls back by itself.
+- An unready instance of the wanted version isn't replaced, even if it has failed, unless its host is
+  closed. It stalls the release. Only a guarded release that hasn't finished rolls back by itself.
 - When the ceiling is lowered, unconfirmed creations that no longer fit are withdrawn, though an order
   that's on its way can still start them. Those that fit stand, and can start while retired ones are
   still there. So the count can be above the new ceiling for a while, and can even rise. No more are
@@ -53,12 +57,22 @@ may be unavailable, or 0.
   replaced elsewhere, as far as the ceiling and any trial allow.
 - A host that never answers keeps its instances counted, for good. A run isn't done while a silent
   host has any, even if they've all been replaced.
-- A new instance goes to the host with the fewest. Instances are never moved just to even them out.
-- Surge and unavailable may both be 0. A release then stalls, and says so.
+- A new instance goes to the open host with the fewest. Instances are never moved just to even them out.
+- An instance that was ordered before its host was closed can still start there. It's counted, so the
+  host isn't noted empty until it has gone.
+- Until it's retired, an instance on a closed host still counts toward its release's soak and finish,
+  and its failure still aborts a guarded release.
+- Opening a host and closing it again is a new closing, even within one tick.
+- Surge and unavailable may both be 0. A release or a closing then stalls, and says so.
 - Releasing the version that's already wanted does nothing, whatever its parts. A rollback with no
   release to undo is bad input, unless there has been an abort. Neither one sets the wanted version,
   so neither changes an exit code of 4.
+- A trial can begin with more than its canary count, as after a rollback to a release that had passed.
+  They're kept, and those that are still unconfirmed can start during the trial.
 - A tick in which `replicas` is 0 makes a soak start over.
+- While `replicas` is 0 and no instances are left, the verdict is `done`, even on trial, and a deadline
+  still aborts the release. If `patience` runs out first, the reason is the trial's line, or after the
+  trial `v2 can't finish while replicas is 0`.
 - A trial can pass and miss its deadline in the same tick, and then both are noted.
 - An abort can land on an earlier release of the same version, as in `abort v1 (failed), rollback to v1`.
 - The simulator calls a stall when only another event, a deadline, or a host going silent by bad luck
