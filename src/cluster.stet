@@ -27,6 +27,8 @@ pub type Event =
   | replicas(Count)
   | surge(Count)
   | unavailable(Count)
+  | close(Size)
+  | open(Size)
   | cut(Size)
   | heal(Size)
   | crash(Size)
@@ -369,7 +371,13 @@ pub fn Cluster.tick(edit self, environment: Environment) -> List<Action> {
 }
 
 pub fn Cluster.apply(edit self, event: Event) {
-  claim identical(@controller.ledgers, old @controller.ledgers)
+  claim @controller.ledgers.size == old @controller.ledgers.size
+  claim every host, ledger in @controller.ledgers {
+    was = (old @controller.ledgers)[host]
+    ledger.knows_same_as(was)
+      and ledger.is_closed == (event == :close(host) or (was.is_closed and event != :open(host)))
+  }
+
   claim if (old self).is_unharmed() { @is_unharmed() or event is :crash(_) | :sicken(_, _) }
 
   // The limits that a tick keeps to are the ones that the user last asked for.
@@ -393,6 +401,8 @@ pub fn Cluster.apply(edit self, event: Event) {
     :replicas(count) => @controller.limits.desired = count
     :surge(count) => @controller.limits.surge = count
     :unavailable(count) => @controller.limits.unavailable = count
+    :close(host) => @controller.close(host)
+    :open(host) => @controller.open(host)
     :cut(host) => @sites[host].cut()
     :heal(host) => @sites[host].is_cut = false
     :crash(host) => @sites[host].host.crash()

@@ -237,6 +237,9 @@ fn Controller.abort(edit self, cause: Cause) -> List<Action> {
   [:abort(aborted, cause), :roll_back_to(@version)]
 }
 
+pub fn Controller.close(edit self, host: Size) { @ledgers[host].close() }
+pub fn Controller.open(edit self, host: Size) { @ledgers[host].open() }
+
 pub fn Controller.receive(edit self, host: Size, report: Report) {
   proved require host < @ledgers.size and report.lists_only_below(@ledgers[host].next_id)
 
@@ -344,12 +347,13 @@ pub fn Controller.is_done(self) -> Bool {
   @counted() == @count(:ready_new) == @limits.desired
 }
 
-// Returns the emptiest host that's answering and has room.
+// Returns the emptiest host that's open, is answering and has room.
 pub fn Controller.host_with_room(self) -> Size? {
-  host = try @ledgers.find_min_by(ledger => (ledger.is_silent, ledger.entries.size))
+  host =
+    try @ledgers.find_min_by(ledger => (ledger.is_closed or ledger.is_silent, ledger.entries.size))
   ledger = @ledgers[host]
   is_full = @capacity is some(most) and ledger.entries.size >= most
-  if ledger.is_silent or is_full { none } else { host }
+  if ledger.is_closed or ledger.is_silent or is_full { none } else { host }
 }
 
 fn Controller.group_to_shrink(self) -> Group? {

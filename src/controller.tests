@@ -316,3 +316,12 @@ test "a rollback begins a deadline afresh" {
   expect controller.roll_back()
   for expected in ["", "", "deadline <v1"] { expect controller.wave() == expected }
 }
+
+test "nothing is created on a closed host until it's opened" {
+  var controller = Controller("v1", Limits { desired: 3, surge: 0, unavailable: 0 }, 2, 2)
+  controller.close(0)
+  expect controller.wave() == "+v1 +v1"
+  expect controller.ledgers.map(ledger => ledger.entries.size) == [0, 2]
+  controller.open(0)
+  expect controller.wave() == "+v1"
+}

@@ -20,6 +20,7 @@ pub type Ledger {
   pub readonly revision: Int = 0,        // of the newest report
   pub readonly quiet_ticks: Int = 0,     // since the last report that wasn't out of date
   pub readonly is_silent: Bool = false,  // If so, the last report is too old to rely on.
+  pub readonly is_closed: Bool = false,  // If so, nothing new is placed on the host.
   was_silent: Bool = false,              // when this tick began
   leeway: Int = 1,                       // how many times the usual wait this host is given
   punctual_ticks: Int = 0,               // since a report was last late or overdue
@@ -120,7 +121,15 @@ pub spec fn Ledger.has_no_news_since(self, earlier: Ledger) -> Bool {
     and every id: Int { @allows_for(id) == earlier.allows_for(id) }
 }
 
+// At most, the host has been closed or opened since then.
+pub spec fn Ledger.knows_same_as(self, earlier: Ledger) -> Bool {
+  identical(self, Ledger { ..earlier, is_closed: @is_closed })
+}
+
 pub fn Ledger.new() -> Ledger { Ledger {} }
+
+pub fn Ledger.close(edit self) { @is_closed = true }
+pub fn Ledger.open(edit self) { @is_closed = false }
 
 pub fn Ledger.create(edit self, version: Str) {
   claim @keeps_all_of(old self)

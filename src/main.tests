@@ -594,3 +594,10 @@ test "a release that finishes in the tick of its deadline isn't aborted" with sc
 
   expect_table(input, expected, exit_code: 0)
 }
+
+test "closing an unknown host is refused" with scenarios {
+  with_tool(() => {
+    expect run_command("", input: "running v1\nreplicas 2\nat 1 close h4\n")
+      == refusal("line 3: expected a host from h1 to h3, not 'h4'")
+  })
+}

@@ -113,6 +113,8 @@ fn Line.scheduled(self, hosts: Int) -> Scheduled {
     ["replicas", count] => :replicas(@number(count))
     ["surge", count] => :surge(@number(count))
     ["unavailable", count] => :unavailable(@number(count))
+    ["close", host] => :close(@host(host, hosts))
+    ["open", host] => :open(@host(host, hosts))
     ["cut", host] => :cut(@host(host, hosts))
     ["heal", host] => :heal(@host(host, hosts))
     ["crash", host] => :crash(@host(host, hosts))

@@ -55,6 +55,8 @@ test "every event is read, and they're put in order by tick and then by line" {
       at 18 recover v1
       at 19 release v2 soak 1000000 deadline 7 canary 1
       at 20 release v3 soak 0
+      at 21 close h2
+      at 22 open h3
       """
   )
 
@@ -73,6 +75,8 @@ test "every event is read, and they're put in order by tick and then by line" {
     :recover("v1"),
     :release("v2", Guard { canary: 1, soak: 1_000_000, deadline: 7 }),
     :release("v3", Guard { canary: none, soak: 0, deadline: none }),
+    :close(1),
+    :open(2),
   ]
 
   expect scenario.events.map(scheduled => scheduled.event) == expected
@@ -94,6 +98,8 @@ table Wrong  | line: Str              | message: Str {
   share      | "loss 101%"            | "expected 0% to 100%, not '101%'"
   seed       | "seed x"               | "'x' isn't a whole number"
   host       | "at 1 cut h4"          | "expected a host from h1 to h3, not 'h4'"
+  close      | "at 1 close h4"        | "expected a host from h1 to h3, not 'h4'"
+  open       | "at 1 open h0"         | "expected a host from h1 to h3, not 'h0'"
   bare_at    | "at"                   | "expected a tick and an event after 'at'"
   event      | "at 1 release"         | "'release' isn't an event"
   behavior   | "version v1 startup"   | "expected 'startup TICKS', 'drain TICKS' or 'broken'"

@@ -51,6 +51,10 @@ fn causes(controller: Controller) -> List<Text> {
 }
 
 fn why_no_room(controller: Controller) -> Str {
+  if controller.ledgers.any(ledger => ledger.is_closed) {
+    return "every host is closed, full or silent"
+  }
+
   silent = controller.ledgers.count(ledger => ledger.is_silent)
   if silent == 0 { return "every host is full" }
   if silent == controller.ledgers.size {

@@ -122,3 +122,11 @@ test "a deadline is still pending while replicas is 0" {
     == "out of time\nv2 is on trial, with 0 of 0 known ready"
   expect ending("{release}; at 8 replicas 0") == "out of time\nv2 can't finish while replicas is 0"
 }
+
+test "no room, while a host is closed and once it's open again" {
+  closed = "capacity 2; at 1 replicas 0; at 10 close h2; at 20 replicas 5"
+  expect ending(closed)
+    == "stalled\ncan't create 3 more of v1: every host is closed, full or silent"
+  expect ending("{closed}; at 30 open h2")
+    == "stalled\ncan't create 1 more of v1: every host is full"
+}
