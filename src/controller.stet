@@ -183,6 +183,10 @@ pub spec fn Controller.has_only_ready_new(self) -> Bool {
   }
 }
 
+pub spec fn Controller.counts_none_on_closed(self) -> Bool {
+  every ledger in @ledgers { not ledger.is_closed or ledger.entries.is_empty() }
+}
+
 // This is how a wave leaves the controller.
 pub spec fn Controller.has_ordered_all(self) -> Bool {
   @group_to_shrink() is none
@@ -301,6 +305,16 @@ pub fn Controller.count(self, group: Group) -> Int {
 
 pub fn Controller.count_unready_new(self) -> Int { @count(:failed_new) + @count(:starting_new) }
 
+// Whether the host's instances are to be moved off it now. If not, they're treated like any others.
+fn Controller.is_vacating(self, ledger: Ledger) -> Bool {
+  ledger.is_closed and not ledger.is_silent and @trial_size() is none
+}
+
+// The members of the group that are to be moved off their hosts.
+pub fn Controller.count_leaving(self, group: Group) -> Int {
+  @ledgers.sum(ledger => if @is_vacating(ledger) { @count_on(ledger, group) } else { 0 })
+}
+
 // Every order needs this count, so it takes one pass and not one for each group.
 fn Controller.count_new_on(self, ledger: Ledger) -> Int {
   claim result
@@ -312,11 +326,16 @@ fn Controller.count_new_on(self, ledger: Ledger) -> Int {
   ledger.entries.count((_, entry) => entry.state != :retiring and entry.version == @version)
 }
 
-// This leaves out those on silent hosts, so they're replaced as far as the ceiling allows.
+// This leaves out those that are leaving or on silent hosts, so they're replaced as far as the
+// ceiling allows.
 pub fn Controller.count_new(self) -> Int {
-  claim result == @count(:ready_new) + @count_unready_new()
+  claim result
+      + @count_leaving(:ready_new)
+      + @count_leaving(:failed_new)
+      + @count_leaving(:starting_new)
+    == @count(:ready_new) + @count_unready_new()
 
-  @ledgers.sum(ledger => @count_new_on(ledger))
+  @ledgers.sum(ledger => if @is_vacating(ledger) { 0 } else { @count_new_on(ledger) })
 }
 
 pub fn Controller.trial_size(self) -> Count? { @rollout.trial_size(@limits.desired) }
@@ -342,9 +361,13 @@ pub fn Controller.count_displaced(self) -> Int {
 }
 
 pub fn Controller.is_done(self) -> Bool {
-  claim result == (@has_only_ready_new() and total_in(@ledgers) == @limits.desired)
+  claim result
+    == (@has_only_ready_new()
+      and total_in(@ledgers) == @limits.desired
+      and @counts_none_on_closed())
 
   @counted() == @count(:ready_new) == @limits.desired
+    and @ledgers.all(ledger => not ledger.is_closed or ledger.entries.is_empty())
 }
 
 // Returns the emptiest host that's open, is answering and has room.
@@ -354,6 +377,18 @@ pub fn Controller.host_with_room(self) -> Size? {
   ledger = @ledgers[host]
   is_full = @capacity is some(most) and ledger.entries.size >= most
   if ledger.is_closed or ledger.is_silent or is_full { none } else { host }
+}
+
+// The next group to retire from closed hosts, in the usual order.
+fn Controller.group_to_move(self, can_spare_ready: Bool) -> Group? {
+  if not @ledgers.any(ledger => @is_vacating(ledger)) { return none }
+  if can_spare_ready and @count_leaving(:ready_old) > 0 { return :ready_old }
+  if @count_leaving(:failed_new) > 0 { return :failed_new }
+
+  // A starting instance is never retired while a failed one is kept, even on an open host.
+  if @count_leaving(:starting_new) > 0 and @count(:failed_new) == 0 { return :starting_new }
+  if can_spare_ready and @count_leaving(:ready_new) > 0 { return :ready_new }
+  none
 }
 
 fn Controller.group_to_shrink(self) -> Group? {
@@ -368,6 +403,7 @@ fn Controller.group_to_shrink(self) -> Group? {
   if @count(:unready_old) > 0 { return :unready_old }
 
   can_spare_ready = @known_ready() > @limits.floor()
+  if @group_to_move(can_spare_ready) is some(group) { return group }
   if can_spare_ready and @count_displaced() > 0 { return :ready_old }
 
   // The rest is for when the limits were lowered, or a silent host has come back.
@@ -383,7 +419,8 @@ fn Controller.group_to_shrink(self) -> Group? {
   none
 }
 
-// Takes the newest member of the group from the host that has the most of them.
+// Takes the newest member of the group from the host that has the most of them. Those that are
+// leaving go first, except that all unready old instances rank alike.
 fn Controller.retire_one(edit self, group: Group) -> Version {
   claim keep_all_of(@ledgers, old @ledgers)
   claim @limits == old @limits and @version == old @version
@@ -400,7 +437,11 @@ fn Controller.retire_one(edit self, group: Group) -> Version {
     ledger.spares_starting_since((old @ledgers)[host], @version)
   }
 
-  host = @ledgers.find_max_by(ledger => @count_on(ledger, group)) else panic("there are no hosts")
+  host = @ledgers.find_max_by(ledger => {
+    count = @count_on(ledger, group)
+    (count > 0 and group != :unready_old and @is_vacating(ledger), count)
+  }) else panic("there are no hosts")
+
   ledger = @ledgers[host]
   id = ledger.entries.keys().last_where(id => @is_in(group, ledger, ledger.entries[id]))
     else panic("the group is empty")

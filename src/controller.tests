@@ -325,3 +325,75 @@ test "nothing is created on a closed host until it's opened" {
   controller.open(0)
   expect controller.wave() == "+v1"
 }
+
+// The ids that haven't been retired, by host, as in "[[0, 1], [1]]".
+fn Controller.kept(self) -> Text { "{@ledgers.map(ledger => ledger.orders().wanted.keys())}" }
+
+test "with none unavailable, a closed host's instances are replaced before they're retired" {
+  var controller = running(surge: 1, unavailable: 0)
+  controller.close(1)
+  for expected in ["+v1", "-v1", "+v1", "-v1"] {
+    expect not controller.is_done() and controller.wave() == expected
+    controller.hear_all()
+  }
+
+  expect controller.is_done() and controller.kept() == "[[0, 1, 2, 3], []]"
+}
+
+test "a closed host's instances go after unready old ones, and before healthy old ones elsewhere" {
+  var controller = running(surge: 0, unavailable: 2)
+  controller.ledgers[0].create("v0")
+  controller.ledgers[1].create("v2")
+  controller.release("v2")
+  controller.close(1)
+  expect controller.wave() == "-v0 -v1 -v1 -v2" and controller.kept() == "[[0, 1], []]"
+}
+
+test "a closed host's starting instance waits while a failed one is kept elsewhere" {
+  var controller = running(surge: 0, unavailable: 4)
+  controller.ledgers[1].create("v1")
+  statuses = Map.of_pairs([(0, Status.failing), (1, :ready)])
+  controller.receive(0, Report { revision: 2, next_id: 2, statuses })
+  controller.close(1)
+  expect controller.wave() == "-v1 -v1" and controller.kept() == "[[0, 1], [2]]"
+
+  controller.hear_all()
+  expect controller.wave() == "-v1 +v1" and controller.kept() == "[[0, 1, 2], []]"
+}
+
+test "a closed host's failed instances are retired and replaced, even below the floor" {
+  var controller = running(surge: 2, unavailable: 0)
+  controller.hear_all(failing: ["v1"])
+  controller.close(1)
+  expect controller.wave() == "-v1 -v1 +v1 +v1" and controller.kept() == "[[0, 1, 2, 3], []]"
+}
+
+test "instances on a closed host can still finish or abort a guarded release" {
+  var controller = running(surge: 4, unavailable: 0)
+  controller.release("v2", Guard { canary: 1, deadline: 2 })
+  for _ in 0..2 {
+    _ = controller.wave()
+    controller.hear_all()
+  }
+
+  controller.close(1)
+  has_failed = each(false, true)
+  if has_failed {
+    statuses = Map.of(controller.ledgers[1].entries.keys(), id => (id, Status.failing))
+    controller.receive(1, Report { revision: 9, next_id: 4, statuses })
+  }
+
+  expect controller.wave().starts_with("failed <v1") == has_failed
+  expect controller.version == if has_failed { "v1" } else { "v2" }
+  expect controller.rollout.stage == :finished
+}
+
+test "opening a host stops the move, and moves nothing back" {
+  var controller = running(surge: 1, unavailable: 1)
+  controller.close(1)
+  expect controller.wave() == "-v1 +v1"
+  controller.hear_all()
+  controller.open(1)
+  expect controller.wave() == "" and controller.is_done()
+  expect controller.kept() == "[[0, 1, 2], [0]]"
+}

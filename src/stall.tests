@@ -130,3 +130,21 @@ test "no room, while a host is closed and once it's open again" {
   expect ending("{closed}; at 30 open h2")
     == "stalled\ncan't create 1 more of v1: every host is full"
 }
+
+test "a run isn't done while the limits keep an instance on a closed host" {
+  expect ending("surge 0; at 1 close h2") == """
+    stalled
+    surge and unavailable are both 0, which leaves no room for a swap
+    can't create 2 more of v1: 4 counted, and the ceiling is 4
+    """
+  expect ending("at 1 close h1; at 1 close h2") == """
+    stalled
+    can't create 4 more of v1: every host is closed, full or silent
+    """
+}
+
+test "a failed instance holds up a closing, until it recovers" {
+  stuck = "surge 2; at 1 fail 1 v1; at 5 close h2"
+  expect ending(stuck) == "stalled\nv1 has 1 instance not ready"
+  expect ending("{stuck}; at 50 recover v1") == "done"
+}
