@@ -17,13 +17,14 @@ pub data Entry { version: Version, state: State }
 pub type Ledger {
   pub readonly entries: Map<Int, Entry> = Map(),
   pub readonly next_id: Int = 0,
-  pub readonly revision: Int = 0,        // of the newest report
-  pub readonly quiet_ticks: Int = 0,     // since the last report that wasn't out of date
-  pub readonly is_silent: Bool = false,  // If so, the last report is too old to rely on.
-  pub readonly is_closed: Bool = false,  // If so, nothing new is placed on the host.
-  was_silent: Bool = false,              // when this tick began
-  leeway: Int = 1,                       // how many times the usual wait this host is given
-  punctual_ticks: Int = 0,               // since a report was last late or overdue
+  pub readonly revision: Int = 0,         // of the newest report
+  pub readonly quiet_ticks: Int = 0,      // since the last report that wasn't out of date
+  pub readonly is_silent: Bool = false,   // If so, the last report is too old to rely on.
+  pub readonly is_closed: Bool = false,   // If so, nothing new is placed on the host.
+  pub readonly is_vacated: Bool = false,  // A tick has found it empty since it was closed.
+  was_silent: Bool = false,               // when this tick began
+  leeway: Int = 1,                        // how many times the usual wait this host is given
+  punctual_ticks: Int = 0,                // since a report was last late or overdue
   pub readonly newest: ProofOnly<Report> =
     proof_only(Report { revision: 0, next_id: 0, statuses: Map() }),
 }
@@ -123,13 +124,19 @@ pub spec fn Ledger.has_no_news_since(self, earlier: Ledger) -> Bool {
 
 // At most, the host has been closed or opened since then.
 pub spec fn Ledger.knows_same_as(self, earlier: Ledger) -> Bool {
-  identical(self, Ledger { ..earlier, is_closed: @is_closed })
+  identical(self, Ledger { ..earlier, is_closed: @is_closed, is_vacated: @is_vacated })
 }
 
 pub fn Ledger.new() -> Ledger { Ledger {} }
 
 pub fn Ledger.close(edit self) { @is_closed = true }
-pub fn Ledger.open(edit self) { @is_closed = false }
+
+pub fn Ledger.open(edit self) {
+  @is_closed = false
+  @is_vacated = false
+}
+
+fn Ledger.note_vacancy(edit self) { @is_vacated = @is_closed and @entries.is_empty() }
 
 pub fn Ledger.create(edit self, version: Str) {
   claim @keeps_all_of(old self)
@@ -197,6 +204,8 @@ pub fn Ledger.receive(edit self, report: Report) {
   for id, edit entry in @entries {
     entry.state = state_after(entry.state, report.statuses.get(id))
   }
+
+  @note_vacancy()
 }
 
 // A host usually counts as silent after more than `timeout` ticks without a report.
@@ -217,6 +226,7 @@ pub fn Ledger.tick(edit self, timeout: Int) {
   @punctual_ticks = if is_next_report_late { 0 } else { @punctual_ticks + 1 }
   @was_silent = @is_silent
   @is_silent = @ticks_until_silent(timeout) <= 0
+  @note_vacancy()
 }
 
 pub fn Ledger.count_ready(self) -> Int { @entries.count((_, entry) => entry.state == :ready) }

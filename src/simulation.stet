@@ -40,6 +40,7 @@ fn describe_wave(actions: [Action]) -> List<Text> {
 // Lets one tick pass, and returns notes on what the controller noticed and ordered.
 fn tick_with_notes(edit cluster: Cluster, environment: Environment) -> List<Text> {
   was_silent = cluster.controller.ledgers.map(ledger => ledger.is_silent)
+  was_vacated = cluster.controller.ledgers.map(ledger => ledger.is_vacated)
   actions = cluster.tick(environment)
 
   var notes = List<Text>()
@@ -48,7 +49,12 @@ fn tick_with_notes(edit cluster: Cluster, environment: Environment) -> List<Text
     notes.push("{host_name(host)} {if ledger.is_silent { "is silent" } else { "is back" }}")
   }
 
-  notes + describe_wave(actions)
+  notes.append(describe_wave(actions))
+  for host, ledger in cluster.controller.ledgers {
+    if ledger.is_vacated and not was_vacated[host] { notes.push("{host_name(host)} is empty") }
+  }
+
+  notes
 }
 
 // Returns none while there's still something to wait for, other than a deadline.
