@@ -1,5 +1,6 @@
 // Random releases, resizes and faults on a bad network. The rules are checked on the hosts' real
 // instances after every tick, with counts and limits that are worked out here.
+import ./orders { Wave, placed_by }
 import ./protocol { Status }
 import ./reasons
 import ./releases
@@ -26,8 +27,10 @@ type Trial {
   allowed: Int = 0,   // The ceiling, or an earlier and higher one that hasn't been worked off.
   promised: Int = 0,  // The floor, or as much of it as has been reached.
   gone: Set<(Int, Int)> = Set(),
-  ceilings: List<Int> = [],  // one for each tick so far
-  has_guards: Bool = false,  // If so, most releases are guarded.
+  ceilings: List<Int> = [],    // one for each tick so far
+  has_guards: Bool = false,    // If so, most releases are guarded.
+  has_closings: Bool = false,  // If so, hosts are closed and opened too.
+  closed: Set<Int> = Set(),
   model: releases.Model = releases.Model("quick"),
 }
 
@@ -57,14 +60,19 @@ fn Trial.new(seed: Int, fleet: Fleet) -> Trial {
   }
 }
 
-// How many instances fit on all the hosts.
+// How many instances fit on all the open hosts.
 fn Trial.room(self) -> Int {
-  if @cluster.controller.capacity is some(most) { most * @fleet.hosts } else { Int.max_value() }
+  open = @fleet.hosts - @closed.size
+  if @cluster.controller.capacity is some(most) { most * open } else { Int.max_value() }
 }
 
 fn Trial.random_event(edit self, faults: Faults) -> Event {
   version = versions[@rng.below(versions.size)]
   host = @rng.below(@fleet.hosts)
+  if @has_closings and @rng.chance(0.3) {
+    return if @rng.chance(0.6) { :close(host) } else { :open(host) }
+  }
+
   kinds = match faults {
     :no_faults => 6
     :cuts => 8
@@ -131,17 +139,46 @@ fn Trial.modeled_tick(edit self) -> List<Action> {
       >= min(heard.count_ready_old(version), desired - canaries)
   }
 
+  _ = heard.controller.judge()
+  before = heard.controller
+  var wave = Wave {
+    before,
+    closed: @closed,
+    canaries: @model.canaries(desired),
+    placed: placed_by(before),
+  }
+
+  expect actions[decisions.size..] == wave.order_all() and placed_by(controller) == wave.placed
+
   copy actions[decisions.size..]
+}
+
+// A closed host's ledger never grows, so once it has been found empty the host stays that way.
+fn Trial.check_closed_hosts(self, counted_before: [Int]) {
+  controller = @cluster.controller
+  for host, ledger in controller.ledgers {
+    expect ledger.is_closed == @closed.has(host)
+    expect ledger.is_vacated == (@closed.has(host) and ledger.entries.is_empty())
+    if not @closed.has(host) { continue }
+    expect ledger.entries.size <= counted_before[host]
+    if ledger.is_vacated or controller.is_done() {
+      expect @cluster.sites[host].host.instances.is_empty()
+    }
+  }
 }
 
 fn Trial.checked_tick(edit self, event: Event?, faults: Faults) {
   before = @cluster.instances()
+  counted_before = @cluster.controller.ledgers.map(ledger => ledger.entries.size)
   if event is some(happening) {
     @cluster.apply(happening) catch NothingToRollBack(_) {}
     @model.apply(happening)
+    if happening is :close(host) { @closed.add(host) }
+    if happening is :open(host) { _ = @closed.swap_remove(host) }
   }
 
-  actions = if @has_guards { @modeled_tick() } else { @cluster.tick(@environment) }
+  actions = if @has_guards or @has_closings { @modeled_tick() } else { @cluster.tick(@environment) }
+  @check_closed_hosts(counted_before)
   after = @cluster.instances()
   controller = @cluster.controller
   Limits { desired, surge, unavailable } = controller.limits
@@ -192,13 +229,14 @@ fn Trial.settle(edit self, faults: Faults) {
   panic("the cluster never came to rest")
 }
 
-// Brings back every host, and sets limits that allow a swap.
+// Brings back every host, and sets limits that allow a swap. Closed hosts stay so, unless all are.
 fn Trial.mend(edit self, faults: Faults) {
   for host in 0..@fleet.hosts {
     @checked_tick(:heal(host), faults)
     @checked_tick(:restart(host), faults)
   }
 
+  if @closed.size == @fleet.hosts { @checked_tick(:open(0), faults) }
   if @cluster.controller.limits.desired > @room() { @checked_tick(:replicas(@room()), faults) }
 
   limits = @cluster.controller.limits
@@ -216,6 +254,7 @@ test "whatever came before, the last release finishes once the faults are mended
 ) {
   set_time_limit(120s)
   var trial = Trial(seed, fleet)
+  trial.has_closings = each(false, true)
   trial.stir(faults)
   trial.mend(faults)
 
@@ -237,6 +276,7 @@ test "after any guarded releases, a good one passes and finishes, and a broken o
   set_time_limit(120s)
   var trial = Trial(seed, fleet)
   trial.has_guards = true
+  trial.has_closings = each(false, true)
   trial.stir(faults)
   trial.mend(faults)
 
@@ -248,6 +288,34 @@ test "after any guarded releases, a good one passes and finishes, and a broken o
     expect trial.cluster.controller.is_done()
     expect trial.cluster.instances().values() == List.filled(desired, (Text("good"), Status.ready))
   }
+}
+
+test "closing hosts of a healthy service ends done whenever a release onto the others would" (
+  seed: u32,
+  fleet: Fleet,
+) {
+  set_time_limit(120s)
+  var trial = Trial(seed, fleet)
+  trial.has_closings = true
+  trial.settle(:no_faults)
+  for host in 0..fleet.hosts {
+    if trial.rng.chance(0.4) { trial.checked_tick(:close(host), :no_faults) }
+  }
+
+  trial.settle(:no_faults)
+  Controller { limits, capacity, .. } = trial.cluster.controller
+  if trial.closed.size == fleet.hosts {
+    // There's no fleet to compare with, since a scenario can't have 0 hosts.
+    expect trial.cluster.controller.is_done() == (limits.desired == 0)
+    return
+  }
+
+  var rival = Trial(seed, fleet)
+  rival.cluster = Cluster("quick", limits, fleet.hosts - trial.closed.size, capacity, seed)
+  rival.settle(:no_faults)
+  rival.checked_tick(:release("slow", none), :no_faults)
+  rival.settle(:no_faults)
+  expect trial.cluster.controller.is_done() or not rival.cluster.controller.is_done()
 }
 
 test "the limits hold when they swing while hosts come and go" (seed: u32, fleet: Fleet) {
@@ -271,6 +339,7 @@ test "the limits hold when they swing while hosts come and go" (seed: u32, fleet
 
 test "a cluster that's at rest stays as it is, even with faults unmended" (seed: u32) {
   var trial = Trial(seed, :small)
+  trial.has_closings = each(false, true)
   trial.stir(:all)
 
   // A long enough run of lost reports can always wake a cluster, so this makes one too unlikely.
@@ -324,6 +393,7 @@ fn Trial.remedies(self, reason: Str) -> List<Event> {
     if reason.starts_with("h{host + 1} is silent") { return [:heal(host), :restart(host)] }
   }
 
+  if reason.ends_with("closed, full or silent") { return @closed.map(host => Event.open(host)) }
   if reason.ends_with("silent") {
     return List
       .filled_by(@fleet.hosts, host => host)
@@ -343,6 +413,7 @@ test "a stall's reasons are true of the real hosts, and mending just those ends 
   set_time_limit(120s)
   var trial = Trial(seed, fleet)
   trial.has_guards = each(false, true)
+  trial.has_closings = each(false, true)
   trial.stir(:all)
   trial.settle(:all)
 

@@ -5,7 +5,7 @@ import ./controller { Controller }
 import ./ledger { State }
 
 data Seen { is_new: Bool, state: State }
-data HostView { is_silent: Bool, instances: List<Seen> }
+data HostView { is_silent: Bool, is_closed: Bool, instances: List<Seen> }
 
 fn plural(count: Int, noun: Str) -> Text {
   if count == 1 { "1 {noun}" } else { "{count} {noun}s" }
@@ -24,16 +24,22 @@ fn true_reasons(hosts: [HostView], controller: Controller) -> List<Text> {
   unready_new =
     heard.count(seen => seen.state is :unconfirmed | :starting | :failed and seen.is_new)
   awaited = heard.count(seen => seen.state is :unconfirmed | :retiring)
-  var missing = limits.desired - heard.count(seen => seen.state != :retiring and seen.is_new)
+  closed = hosts.filter(host => host.is_closed)
+  leaving = closed.filter(host => not host.is_silent).flat_map(host => host.instances)
+  var missing = limits.desired
+    - heard.count(seen => seen.state != :retiring and seen.is_new)
+    + leaving.count(seen => seen.state != :retiring and seen.is_new)
+  var to_swap = ready_old + leaving.count(seen => seen.state == :ready and seen.is_new)
   var to_retire = ready_old, sentences = List<(Bool, Text)>()
   guard = controller.rollout.guard
   if controller.rollout.stage is :gathering | :soaking(_) {
     canaries = min(guard?.canary else limits.desired, limits.desired)
     missing = canaries - hosts.sum(host => host.instances.count(seen => seen.is_new))
+    to_swap = ready_old
     to_retire -= limits.desired - canaries
     sentence = "{version} is on trial, with {ready - ready_old} of {canaries} known ready"
     sentences.push((true, sentence))
-  } else if counted == limits.desired and ready - ready_old == counted {
+  } else if counted == limits.desired and ready - ready_old == counted and leaving.is_empty() {
     if counted == 0 and guard?.deadline is not none {
       return ["{version} can't finish while replicas is 0"]
     }
@@ -44,6 +50,9 @@ fn true_reasons(hosts: [HostView], controller: Controller) -> List<Text> {
   silent = hosts.count(host => host.is_silent)
   room = controller.capacity else Int.max_value()
   full = hosts.count(host => not host.is_silent and host.instances.size >= room)
+  usable =
+    hosts.count(host => not (host.is_closed or host.is_silent) and host.instances.size < room)
+  is_short_with_all_open = missing > 0 and closed.is_empty()
   cant_create = "can't create {missing} more of {version}"
   cant_retire = "can't retire {plural(to_retire, "old instance")}"
 
@@ -57,18 +66,22 @@ fn true_reasons(hosts: [HostView], controller: Controller) -> List<Text> {
     (awaited > 0, "waiting for hosts to confirm {plural(awaited, "order")}"),
     (unready_new > 0, "{version} has {plural(unready_new, "instance")} not ready"),
     (
-      ready_old > 0 and limits.surge + limits.unavailable == 0,
+      to_swap > 0 and limits.surge + limits.unavailable == 0,
       "surge and unavailable are both 0, which leaves no room for a swap",
     ),
     (
       missing > 0 and counted >= ceiling,
       "{cant_create}: {counted} counted, and the ceiling is {ceiling}",
     ),
-    (missing > 0 and full == hosts.size, "{cant_create}: every host is full"),
-    (missing > 0 and silent == hosts.size, "{cant_create}: every host is silent"),
+    (is_short_with_all_open and full == hosts.size, "{cant_create}: every host is full"),
+    (is_short_with_all_open and silent == hosts.size, "{cant_create}: every host is silent"),
     (
-      missing > 0 and full > 0 and silent > 0 and full + silent == hosts.size,
+      is_short_with_all_open and full > 0 and silent > 0 and full + silent == hosts.size,
       "{cant_create}: every host is full or silent",
+    ),
+    (
+      missing > 0 and usable == 0 and not closed.is_empty(),
+      "{cant_create}: every host is closed, full or silent",
     ),
     (
       to_retire > 0 and ready <= floor,
@@ -82,6 +95,7 @@ fn true_reasons(hosts: [HostView], controller: Controller) -> List<Text> {
 fn views_from_ledgers(controller: Controller) -> List<HostView> {
   controller.ledgers.map(ledger => HostView {
     is_silent: ledger.is_silent,
+    is_closed: ledger.is_closed,
     instances: ledger.entries.map((_, entry) => Seen {
       is_new: entry.version == controller.version,
       state: entry.state,
