@@ -58,6 +58,15 @@ fn guarded_cue(edit rng: random.Rng, tick: Int) -> Cue {
   Cue { tick, event: :release(version, guard), words: "release {version} {parts.join(" ")}" }
 }
 
+fn closing_cue(edit rng: random.Rng, tick: Int, hosts: Size) -> Cue {
+  host = rng.below(hosts)
+  if rng.chance(0.7) {
+    return Cue { tick, event: :close(host), words: "close h{host + 1}" }
+  }
+
+  Cue { tick, event: :open(host), words: "open h{host + 1}" }
+}
+
 // The versions that a rollback would go back through, ending with the one that's wanted, if there
 // has been no abort.
 fn standing_releases(cues: [Cue]) -> List<Text> {
@@ -70,11 +79,16 @@ fn standing_releases(cues: [Cue]) -> List<Text> {
   standing
 }
 
-fn Plan.new(seed: Int, has_guards: Bool) -> Plan {
+fn Plan.new(seed: Int, has_guards: Bool, has_closings: Bool) -> Plan {
   var rng = random.new(seed), cues = List<Cue>(), tick = 0
   hosts = rng.between(1, 3)
   for _ in 0..rng.below(9) {
     tick += [0, 1, 5, 40][rng.below(4)]  // Some events tie, some overlap and some find it at rest.
+    if has_closings and rng.chance(0.4) {
+      cues.push(closing_cue(edit rng, tick, hosts))
+      continue
+    }
+
     is_guarded = has_guards and rng.chance(0.3)
     cue = if is_guarded { guarded_cue(edit rng, tick) } else { draw_cue(edit rng, tick, hosts) }
     if cue.event != :rollback or standing_releases(cues).size > 1 { cues.push(cue) }
@@ -192,12 +206,37 @@ fn news(before: Controller, after: Controller, actions: [Action]) -> List<Text> 
   notes
 }
 
+// The hosts that are closed, and those of them that have yet to be noted empty.
+type Closings { closed: Set<Int> = Set(), unnoted: Set<Int> = Set() }
+
+fn Closings.apply(edit self, event: Event) {
+  if event is :close(host) and not @closed.has(host) {
+    @closed.add(host)
+    @unnoted.add(host)
+  } else if event is :open(host) {
+    _ = @closed.swap_remove(host)
+    _ = @unnoted.swap_remove(host)
+  }
+}
+
+fn Closings.news(edit self, cluster: Cluster) -> List<Text> {
+  emptied =
+    @unnoted.keys().sorted().filter(host => cluster.controller.ledgers[host].entries.is_empty())
+  for host in emptied {
+    expect cluster.sites[host].host.instances.is_empty()
+    _ = @unnoted.swap_remove(host)
+  }
+
+  emptied.map(host => "h{host + 1} is empty")
+}
+
 // Whether a cluster at rest is done is judged here by the real hosts.
-fn verdict_at_rest(cluster: Cluster, wanted: Str) -> Text {
+fn verdict_at_rest(cluster: Cluster, wanted: Str, closed: Set<Int> = Set()) -> Text {
   answering = cluster.sites.filter(site => site.host.is_up and not site.is_cut)
   real = answering.flat_map(site => site.host.instances.values())
   is_done = cluster.controller.counted() == real.size == cluster.controller.limits.desired
     and real.all(instance => instance.version == wanted and instance.status == :ready)
+    and closed.all(host => cluster.sites[host].host.instances.is_empty())
   if is_done { "done" } else { "stalled" }
 }
 
@@ -225,11 +264,13 @@ fn Plan.replay(self) -> (List<Text>, Text, u8) {
 
   var last_columns = @columns(cluster, 0), last_verdict: Text? = verdict_at_rest(cluster, "v1")
   var lines = row_lines("start {last_columns}", [], last_verdict, cluster), played = 0
+  var closings = Closings {}
   last_tick = (@cues.last()?.tick else 0) + @patience
   for tick in 0..=last_tick {
     var notes = List<Text>()
     for cue in @cues.filter(cue => cue.tick == tick) {
       played += 1
+      closings.apply(cue.event)
       cluster.apply(cue.event) catch NothingToRollBack(_) {
         notes.push("nothing to roll back")
         continue
@@ -243,10 +284,11 @@ fn Plan.replay(self) -> (List<Text>, Text, u8) {
     before = cluster.controller
     actions = cluster.tick(@environment)
     notes.append(news(before, cluster.controller, actions))
+    notes.append(closings.news(cluster))
 
     var verdict: Text? = if tick == last_tick { "out of time" } else { none }
     if cluster.is_at_rest(@environment) {
-      verdict = verdict_at_rest(cluster, @wanted(cluster, played))
+      verdict = verdict_at_rest(cluster, @wanted(cluster, played), closings.closed)
     }
 
     is_deadline_pending = cluster.controller.rollout.has_deadline()
@@ -285,7 +327,7 @@ fn printed(text: Str) -> (List<Text>, Outcome) {
 }
 
 test "every printed row, verdict and reason is what a replay finds" (seed: u32) {
-  plan = Plan(seed, has_guards: each(false, true))
+  plan = Plan(seed, has_guards: each(false, true), has_closings: each(false, true))
   (lines, outcome) = printed(plan.written())
   heading = "tick {versions_in(plan.cues).join(" ")} ready known floor total counted ceiling"
   (expected_lines, verdict, exit_code) = plan.replay()
@@ -354,4 +396,24 @@ test "a broken version's instance has failed once its startup is over" {
     13 0/1 0 0 1 1 1 2 stalled
     - v1 has 1 instance not ready
     """
+}
+
+test "a host that's opened and closed in one tick is noted empty again" {
+  (lines, _) = printed("running v1\nreplicas 1\nat 1 close h2\nat 2 open h2\nat 2 close h2")
+  expect lines.last() == "2 1/1 1 1 1 1 1 2 open h2, close h2, h2 is empty, done"
+}
+
+test "a host isn't noted empty while a late order could still start an instance there" {
+  (lines, outcome) = printed("""
+    running v1
+    replicas 1
+    hosts 2
+    delay 5
+    at 1 replicas 2
+    at 2 close h2
+    """)
+
+  // The order to start arrives in tick 6 and the one to stop in 7. It's reported gone in 13.
+  expect lines.filter(line => line.contains("is empty")) == ["13 2/2 2 1 2 2 2 3 h2 is empty"]
+  expect outcome == :done
 }
