@@ -187,9 +187,35 @@ pub spec fn Controller.counts_none_on_closed(self) -> Bool {
   every ledger in @ledgers { not ledger.is_closed or ledger.entries.is_empty() }
 }
 
+// The unretired instances of the wanted version that can be relied on to stay where they are.
+spec fn Controller.staying_on(self, ledger: Ledger) -> Int {
+  if ledger.is_silent or (ledger.is_closed and not @rollout.is_on_trial()) { return 0 }
+  ledger.entries.values().count(entry => entry.state != :retiring and entry.version == @version)
+}
+
+pub spec fn Controller.staying(self) -> Int { @ledgers.sum(ledger => @staying_on(ledger)) }
+
+// Unless a trial holds them up, all of an answering, closed host's instances are retired, but for
+// ready ones that the floor needs, and starting ones while a failed one is kept.
+pub spec fn Controller.has_moved_all(self) -> Bool {
+  @rollout.is_on_trial() or every ledger in @ledgers {
+    not ledger.is_closed or ledger.is_silent or every _, entry in ledger.entries {
+      match entry.state {
+        :retiring => true
+        :failed => false
+        :ready => ready_in(@ledgers) <= max(@limits.desired - @limits.unavailable, 0)
+        :starting | :unconfirmed => know_of_failure(@ledgers, @version)
+      }
+    }
+  }
+}
+
 // This is how a wave leaves the controller.
 pub spec fn Controller.has_ordered_all(self) -> Bool {
   @group_to_shrink() is none
+    and has_no_unready_old(@ledgers, @version)
+    and @has_moved_all()
+    and (@staying() <= @limits.desired or ready_in(@ledgers) <= @limits.desired)
     and (@count_missing() <= 0 or @counted() >= @limits.ceiling() or @host_with_room() is none)
 }
 
@@ -290,6 +316,7 @@ fn Controller.count_on(self, ledger: Ledger, group: Group) -> Int {
 pub fn Controller.count(self, group: Group) -> Int {
   claim result >= 0
   claim if group == :retiring { result == total_in(@ledgers) - wanted_in(@ledgers) }
+  claim if group == :failed_new and result > 0 { know_of_failure(@ledgers, @version) }
   claim if result == 0 {
     every ledger in @ledgers {
       every _, entry in ledger.entries { not @is_in(group, ledger, entry) }
@@ -312,6 +339,12 @@ fn Controller.is_vacating(self, ledger: Ledger) -> Bool {
 
 // The members of the group that are to be moved off their hosts.
 pub fn Controller.count_leaving(self, group: Group) -> Int {
+  claim result >= 0
+  claim (result == 0) == every ledger in @ledgers {
+    not @is_vacating(ledger)
+      or every _, entry in ledger.entries { not @is_in(group, ledger, entry) }
+  }
+
   @ledgers.sum(ledger => if @is_vacating(ledger) { @count_on(ledger, group) } else { 0 })
 }
 
@@ -329,11 +362,7 @@ fn Controller.count_new_on(self, ledger: Ledger) -> Int {
 // This leaves out those that are leaving or on silent hosts, so they're replaced as far as the
 // ceiling allows.
 pub fn Controller.count_new(self) -> Int {
-  claim result
-      + @count_leaving(:ready_new)
-      + @count_leaving(:failed_new)
-      + @count_leaving(:starting_new)
-    == @count(:ready_new) + @count_unready_new()
+  claim result == @staying()
 
   @ledgers.sum(ledger => if @is_vacating(ledger) { 0 } else { @count_new_on(ledger) })
 }
@@ -381,6 +410,15 @@ pub fn Controller.host_with_room(self) -> Size? {
 
 // The next group to retire from closed hosts, in the usual order.
 fn Controller.group_to_move(self, can_spare_ready: Bool) -> Group? {
+  claim result is none | some(:ready_old | :failed_new | :starting_new | :ready_new)
+  claim if result is some(:ready_old | :ready_new) { can_spare_ready }
+  claim if result == :starting_new { @count(:failed_new) == 0 }
+  claim if result is none {
+    @count_leaving(:failed_new) == 0
+      and (@count_leaving(:starting_new) == 0 or @count(:failed_new) > 0)
+      and (not can_spare_ready or @count_leaving(:ready_old) == @count_leaving(:ready_new) == 0)
+  }
+
   if not @ledgers.any(ledger => @is_vacating(ledger)) { return none }
   if can_spare_ready and @count_leaving(:ready_old) > 0 { return :ready_old }
   if @count_leaving(:failed_new) > 0 { return :failed_new }
@@ -394,6 +432,7 @@ fn Controller.group_to_move(self, can_spare_ready: Bool) -> Group? {
 fn Controller.group_to_shrink(self) -> Group? {
   claim result != :unknown
   claim if result is none { creations_fit(@ledgers, @limits) }
+  claim if result is none { @has_moved_all() }
   claim result == :unready_old or has_no_unready_old(@ledgers, @version)
   claim if result is some(:starting_new | :stranded_new) { keep_no_failed(@ledgers) }
   claim if result is some(:ready_old | :ready_new) {

@@ -1,5 +1,5 @@
 // Says why a controller that has ordered all it can hasn't finished, from what it knows itself.
-import ./controller { Controller }
+import ./controller { Controller, ready_in, total_in }
 import ./ledger { Ledger }
 import ./scenario { host_name }
 
@@ -114,6 +114,26 @@ pub fn explain(controller: Controller) -> List<Text> {
   }
 
   reasons = causes(controller) + obstacles(controller)
-  prove if reasons.is_empty() and controller.has_ordered_all() { controller.has_only_ready_new() }
+  prove if controller.has_ordered_all() { not reasons.is_empty() } by {
+    if reasons.is_empty() { unhindered_is_done(controller) }
+  }
+
   reasons
+}
+
+// With no cause and no obstacle, a controller that has ordered all it can is done.
+proof fn unhindered_is_done(controller: Controller) {
+  require controller.has_ordered_all(), not controller.rollout.is_on_trial()
+  require controller.count_unready_new() == 0
+  require every ledger in controller.ledgers { is_up_to_date(ledger) }
+  require controller.count_displaced() <= 0, controller.staying() >= controller.limits.desired
+  claim controller.is_done()
+
+  spec counted = total_in(controller.ledgers)
+  prove controller.count(:ready_old) == 0
+  prove controller.has_only_ready_new()
+  prove ready_in(controller.ledgers) == counted
+  prove controller.counts_none_on_closed() or controller.staying() < counted
+  prove controller.counts_none_on_closed()
+  prove controller.staying() == counted
 }
