@@ -5,7 +5,7 @@ import random
 import ./controller {
   Action, create_none, Controller, Count, Limits, confirmed_in, creations_fit, fits,
   has_no_unready_old, have_no_news, keep_all_of, keep_floor, ready_in, retire_failed_first,
-  retire_none, total_in, know_of_failure,
+  retire_none, total_in, know_of_failure, keep_closed,
 }
 import ./host { Behavior, Host }
 import ./ledger { Ledger, confirmed_on }
@@ -213,6 +213,25 @@ spec fn Cluster.stopped_only_retired(self, earlier: Cluster) -> Bool {
   }
 }
 
+// This holds of every cluster, so it holds after every tick and every event.
+pub proof fn closed_hosts_are_really_empty(cluster: Cluster) {
+  spec ledgers = cluster.controller.ledgers
+
+  // A host has no instance for as long as it's marked as vacated.
+  claim every host, site in cluster.sites {
+    not ledgers[host].is_vacated or site.host.instances.is_empty()
+  }
+
+  // The controller is never done with an instance on a closed host.
+  claim if cluster.controller.is_done() {
+    every host, site in cluster.sites {
+      not ledgers[host].is_closed or site.host.instances.is_empty()
+    }
+  }
+
+  none_are_uncounted(cluster.sites, ledgers)
+}
+
 pub fn Cluster.new(
   version: Str,
   limits: Limits,
@@ -270,6 +289,7 @@ fn Cluster.hear_reports(edit self, environment: Environment) {
   claim total_in(@controller.ledgers) <= total_in(old @controller.ledgers)
   claim retire_none(@controller.ledgers, old @controller.ledgers)
   claim create_none(@controller.ledgers, old @controller.ledgers)
+  claim keep_closed(@controller.ledgers, old @controller.ledgers)
   claim @stopped_only_retired(old self)
   claim if (old self).is_unharmed() {
     @is_unharmed() and confirmed_in(@controller.ledgers) >= confirmed_in(old @controller.ledgers)
@@ -335,6 +355,13 @@ pub fn Cluster.tick(edit self, environment: Environment) -> List<Action> {
   // No host is filled past its capacity.
   claim every site in @sites { fits(site.host.instances.size, @controller.capacity) }
 
+  // Nothing is placed on a closed host, which is marked as vacated just if nothing is counted on
+  // it.
+  claim keep_closed(@controller.ledgers, old @controller.ledgers)
+
+  // A closed host's instances are retired as soon as the other rules allow.
+  claim @controller.has_moved_all()
+
   // No retirement takes the known ready count below the floor.
   claim keep_floor(@controller.ledgers, old @controller.ledgers, limits)
 
@@ -376,6 +403,7 @@ pub fn Cluster.apply(edit self, event: Event) {
     was = (old @controller.ledgers)[host]
     ledger.knows_same_as(was)
       and ledger.is_closed == (event == :close(host) or (was.is_closed and event != :open(host)))
+      and ledger.is_vacated == (was.is_vacated and event != :open(host))
   }
 
   claim if (old self).is_unharmed() { @is_unharmed() or event is :crash(_) | :sicken(_, _) }

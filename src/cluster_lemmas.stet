@@ -73,6 +73,8 @@ spec fn has_only_heard(ledger: Ledger, earlier: Ledger) -> Bool {
     and ledger.retires_none_since(earlier)
     and ledger.next_id == earlier.next_id
     and ledger.revision >= earlier.revision
+    and ledger.keeps_closed_since(earlier)
+    and (ledger.has_noted_vacancy() or not earlier.has_noted_vacancy())
 }
 
 // How one host's turn leaves its site and its ledger.
@@ -81,6 +83,8 @@ spec fn had_turn(site: Site, ledger: Ledger, earlier: Site, before: Ledger) -> B
     and site.stopped_only_retired(earlier, before)
     and ledger.retires_none_since(before)
     and ledger.next_id == before.next_id
+    and ledger.keeps_closed_since(before)
+    and (ledger.has_noted_vacancy() or not before.has_noted_vacancy())
     and (not earlier.is_unharmed(before)
       or (site.is_unharmed(ledger) and stays_confirmed(ledger, before)))
 }

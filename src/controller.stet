@@ -117,6 +117,13 @@ pub spec fn create_none(ledgers: [Ledger], earlier: [Ledger]) -> Bool {
     and every host, ledger in ledgers { ledger.next_id == earlier[host].next_id }
 }
 
+// Nothing has been placed on a closed host since then, and those that are empty have been noted.
+pub spec fn keep_closed(ledgers: [Ledger], earlier: [Ledger]) -> Bool {
+  ledgers.size == earlier.size and every host, ledger in ledgers {
+    ledger.keeps_closed_since(earlier[host]) and ledger.has_noted_vacancy()
+  }
+}
+
 // If anything has been created on trial since then, its version is still within the canary count.
 pub spec fn Controller.keeps_to_canaries(self, earlier: [Ledger]) -> Bool {
   not @rollout.is_on_trial()
@@ -279,6 +286,7 @@ pub fn Controller.receive(edit self, host: Size, report: Report) {
 pub fn Controller.tick(edit self, timeout: Int) {
   claim keep_all_of(@ledgers, old @ledgers)
   claim retire_none(@ledgers, old @ledgers) and create_none(@ledgers, old @ledgers)
+  claim keep_closed(@ledgers, old @ledgers)
   claim @limits == old @limits and total_in(@ledgers) == total_in(old @ledgers)
 
   for edit ledger in @ledgers { ledger.tick(timeout) }

@@ -42,6 +42,7 @@ pub type Ledger {
     entry.state == :retiring or (entry.state == :failed) == @newest.shows_failed(id)
   }
 
+  claim if @is_vacated { @is_closed and @entries.is_empty() }
   claim @quiet_ticks >= 0
   claim if @has_been_punctual() { @leeway == 1 }
 
@@ -118,8 +119,21 @@ pub spec fn Ledger.keeps_no_failed(self) -> Bool {
 pub spec fn Ledger.has_no_news_since(self, earlier: Ledger) -> Bool {
   identical(@newest, earlier.newest)
     and @is_silent == earlier.is_silent
+    and @keeps_closed_since(earlier)
+    and (@has_noted_vacancy() or not earlier.has_noted_vacancy())
     and (every id, entry in earlier.entries { @entries.get(id)?.version == entry.version })
     and every id: Int { @allows_for(id) == earlier.allows_for(id) }
+}
+
+// The host is closed just if it was then, and if so, nothing has been placed on it since.
+pub spec fn Ledger.keeps_closed_since(self, earlier: Ledger) -> Bool {
+  @is_closed == earlier.is_closed
+    and (not @is_closed or @next_id == earlier.next_id)
+    and (@is_vacated or not earlier.is_vacated)
+}
+
+pub spec fn Ledger.has_noted_vacancy(self) -> Bool {
+  @is_vacated == (@is_closed and @entries.is_empty())
 }
 
 // At most, the host has been closed or opened since then.
@@ -139,6 +153,7 @@ pub fn Ledger.open(edit self) {
 fn Ledger.note_vacancy(edit self) { @is_vacated = @is_closed and @entries.is_empty() }
 
 pub fn Ledger.create(edit self, version: Str) {
+  proved require not @is_closed
   claim @keeps_all_of(old self)
   claim @has_no_news_since(old self) and @retires_none_since(old self)
   claim @entries.size == old @entries.size + 1
@@ -193,6 +208,8 @@ pub fn Ledger.receive(edit self, report: Report) {
   claim @revision >= old @revision
   claim @drops_only_gone(old self, report) and @retires_none_since(old self)
   claim @entries.size <= old @entries.size
+  claim @keeps_closed_since(old self)
+  claim @has_noted_vacancy() or not (old self).has_noted_vacancy()
 
   if report.revision < @revision { return }
   @note_contact()
@@ -220,6 +237,7 @@ pub fn Ledger.ticks_until_silent(self, timeout: Int) -> Int {
 pub fn Ledger.tick(edit self, timeout: Int) {
   // A punctual host goes silent after exactly the usual wait, whatever happened to it before.
   claim if (old self).has_been_punctual() { @is_silent == (@quiet_ticks > timeout) }
+  claim @keeps_closed_since(old self) and @has_noted_vacancy()
 
   @quiet_ticks += 1
   is_next_report_late = @quiet_ticks > usual_wait(timeout)
