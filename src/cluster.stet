@@ -229,6 +229,7 @@ pub proof fn closed_hosts_are_really_empty(cluster: Cluster) {
     }
   }
 
+  // Both follow because no host has more instances than its ledger counts.
   none_are_uncounted(cluster.sites, ledgers)
 }
 

@@ -259,6 +259,7 @@ fn Controller.abort(edit self, cause: Cause) -> List<Action> {
   while @rollout.stage != :finished {
     invariant identical(@earlier_releases[..], standing[..@earlier_releases.size])
 
+    // The wanted release is the one that was last taken off the list, if any has been.
     invariant if standing.get(@earlier_releases.size) is some(release) {
       @version == release.version
         and (@rollout.stage == :finished) == (release.rollout.stage == :finished)
