@@ -821,3 +821,31 @@ test "a closed host's starting instance is retired and replaced at once" with sc
 
   expect_table(input, expected, exit_code: 0)
 }
+
+test "a # inside a name is part of it" with scenarios {
+  input = """
+    running build#11
+    replicas 2
+    version build#12 broken
+    at 1 release build#12 canary 1 soak 5 #guarded
+    """
+
+  expected = """
+     tick  build#11  build#12  ready  known  floor  total  counted  ceiling
+    start       2/2         .      2      2      2      2        2        3  done
+        1       2/2         .      2      2      2      2        3        3  release build#12 canary 1 soak 5, create 1 build#12
+        2       2/2       0/1      2      2      2      3        3        3
+        6       2/2       0/1      2      2      2      3        3        3  abort build#12 (failed), rollback to build#11, retire 1 build#12
+        8       2/2         .      2      2      2      2        3        3
+        9       2/2         .      2      2      2      2        2        3  done
+    """
+
+  expect_table(input, expected, exit_code: 4)
+}
+
+test "a # inside a number is refused" with scenarios {
+  with_tool(() => {
+    expect run_command("", input: "running v1\nreplicas 6#six\n")
+      == refusal("line 2: expected a number from 0 to 1,000,000, not '6#six'")
+  })
+}
