@@ -1,3 +1,5 @@
+import random
+
 const least = "running v1\nreplicas 4\n"
 
 test "every setting is read" {
@@ -172,4 +174,37 @@ const vocabulary: List<Text> = [
 
 test "no jumble of words causes a panic" (picks: List<u8>) {
   _ = complaint(least + picks.map(pick => vocabulary[Int(pick) % vocabulary.size]).join(" "))
+}
+
+// Joins from `fewest` to `most` random pieces.
+fn draw_text(edit rng: random.Rng, pieces: [Text], fewest: Int, most: Int) -> Text {
+  List.filled_by(rng.between(fewest, most), _ => pieces[rng.below(pieces.size)]).join("")
+}
+
+const blanks: List<Text> = [" ", "\t", "\u{c}"]
+const letters: List<Text> = ["a", "7", "é", ";", "/", "\\", "\"", "'", "-", "\u{a0}"]
+
+fn draw_word(edit rng: random.Rng) -> Text {
+  draw_text(edit rng, letters, 1, 1) + draw_text(edit rng, letters + ["#", "#", "#"], 0, 3)
+}
+
+// Writes the words on one line, with random spacing and perhaps a comment.
+fn draw_layout(edit rng: random.Rng, words: [Text]) -> Text {
+  var line = draw_text(edit rng, blanks, 0, 2)
+  for word in words { line.add(word + draw_text(edit rng, blanks, 1, 2)) }
+  if rng.chance(0.5) { return line.trim_end() }
+  line + "#" + draw_text(edit rng, letters + blanks + ["#", "\u{1b}"], 0, 6)
+}
+
+test "every word outside a comment is read whole, on its own line" (seed: u32) {
+  var rng = random.new(seed), text = "", written = List<Line>()
+  if rng.chance(0.2) { text.add("\u{feff}") }
+  for line_number in 1..=rng.between(1, 8) {
+    if line_number > 1 { text.add(draw_text(edit rng, ["\n", "\r\n"], 1, 1)) }
+    words = List.filled_by(rng.below(4), _ => draw_word(edit rng))
+    text.add(draw_layout(edit rng, words))
+    if not words.is_empty() { written.push(Line { line_number, words }) }
+  }
+
+  expect read_lines(text) == written
 }
