@@ -36,6 +36,7 @@ may be unavailable, or 0.
     lost or repeated the messages are.
 14. A run never ends done with an instance on a closed host.
 15. For a healthy service, closing a host ends done whenever a release onto the open hosts would.
+16. Only a comment is ever left unread.
 
 ## Other rules
 - Every version but the one that's wanted now is old. The controller retires unready old instances,
@@ -86,4 +87,6 @@ may be unavailable, or 0.
   silent.
 - Events in the same tick happen in the order that they're written, before anything else in that tick.
 - A cut loses the messages that are on their way. The controller itself never crashes.
+- White space is a space, a tab or a form feed. Any other space, such as a no-break one, is part of its
+  word, and so is a `#` after it.
 - Counts and ticks up to 1,000,000 are accepted, however long the run would take.

@@ -149,11 +149,22 @@ fn Scenario.set(edit self, line: Line) {
   }
 }
 
+// A comment begins where a word would. Any other # is part of its word, as in "build#12".
+fn words_before_comment(line: Str) -> List<Text> {
+  var words = List<Text>()
+  for word in line.words() {
+    if word.starts_with("#") { break }
+    words.push(word)
+  }
+
+  words
+}
+
 // Leaves out comments and blank lines.
 fn read_lines(text: Str) -> List<Line> {
   var lines = List<Line>()
   for index, whole in text.trim_prefix("\u{feff}").lines() {
-    line = Line { line_number: index + 1, words: whole.cut('#').0.words().map(word => Text(word)) }
+    line = Line { line_number: index + 1, words: words_before_comment(whole) }
     if line.words.any(word => word.chars.any(c => c.is_unsafe_to_print())) {
       fail line.mistake("there's a control character here")
     }
