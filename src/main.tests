@@ -822,11 +822,10 @@ test "a closed host's starting instance is retired and replaced at once" with sc
   expect_table(input, expected, exit_code: 0)
 }
 
-test "a # inside a name is part of it" with scenarios {
+test "a # inside a name is part of it, and a lone CR ends a comment" with scenarios {
   input = """
     running build#11
-    replicas 2
-    version build#12 broken
+    replicas 2 # two\rversion build#12 broken
     at 1 release build#12 canary 1 soak 5 #guarded
     """
 
@@ -847,5 +846,12 @@ test "a # inside a number is refused" with scenarios {
   with_tool(() => {
     expect run_command("", input: "running v1\nreplicas 6#six\n")
       == refusal("line 2: expected a number from 0 to 1,000,000, not '6#six'")
+  })
+}
+
+test "a lone CR counts for line numbers, as LF and CRLF do" with scenarios {
+  with_tool(() => {
+    expect run_command("", input: "running v1\r\n# c\rreplicas 6#six\n")
+      == refusal("line 3: expected a number from 0 to 1,000,000, not '6#six'")
   })
 }
