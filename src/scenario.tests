@@ -196,11 +196,17 @@ fn draw_layout(edit rng: random.Rng, words: [Text]) -> Text {
   line + "#" + draw_text(edit rng, letters + blanks + ["#", "\u{1b}"], 0, 6)
 }
 
+// An LF straight after a CR would make one line ending of the two.
+fn draw_line_ending(edit rng: random.Rng, before: Str) -> Text {
+  ending = draw_text(edit rng, ["\n", "\r\n", "\r"], 1, 1)
+  if before.ends_with("\r") and ending == "\n" { "\r\n" } else { ending }
+}
+
 test "every word outside a comment is read whole, on its own line" (seed: u32) {
   var rng = random.new(seed), text = "", written = List<Line>()
   if rng.chance(0.2) { text.add("\u{feff}") }
   for line_number in 1..=rng.between(1, 8) {
-    if line_number > 1 { text.add(draw_text(edit rng, ["\n", "\r\n"], 1, 1)) }
+    if line_number > 1 { text.add(draw_line_ending(edit rng, text)) }
     words = List.filled_by(rng.below(4), _ => draw_word(edit rng))
     text.add(draw_layout(edit rng, words))
     if not words.is_empty() { written.push(Line { line_number, words }) }
