@@ -160,10 +160,11 @@ fn words_before_comment(line: Str) -> List<Text> {
   words
 }
 
-// Leaves out comments and blank lines.
+// A line ends with LF, CRLF or a lone CR. Leaves out comments and blank lines.
 fn read_lines(text: Str) -> List<Line> {
   var lines = List<Line>()
-  for index, whole in text.trim_prefix("\u{feff}").lines() {
+  with_lf_endings = text.replace("\r\n", "\n").replace("\r", "\n")
+  for index, whole in with_lf_endings.trim_prefix("\u{feff}").lines() {
     line = Line { line_number: index + 1, words: words_before_comment(whole) }
     if line.words.any(word => word.chars.any(c => c.is_unsafe_to_print())) {
       fail line.mistake("there's a control character here")
