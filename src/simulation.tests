@@ -417,3 +417,15 @@ test "a host isn't noted empty while a late order could still start an instance 
   expect lines.filter(line => line.contains("is empty")) == ["13 2/2 2 1 2 2 2 3 h2 is empty"]
   expect outcome == :done
 }
+
+test "brief silences don't abort a good release with a long soak" {
+  (lines, outcome) = printed("""
+    running v1
+    replicas 10
+    hosts 10
+    loss 60%
+    at 1 release v2 soak 3600 deadline 50000
+    """)
+
+  expect outcome == :done and lines.any(line => line.contains("is silent"))
+}
