@@ -290,6 +290,62 @@ test "after any guarded releases, a good one passes and finishes, and a broken o
   }
 }
 
+// Brings a healthy service to rest, and begins a trial with a long soak. Returns the canary count
+// and the soak.
+fn Trial.begin_long_trial(edit self) -> (Int, Int) {
+  @has_guards = true
+  @checked_tick(:replicas(@rng.between(1, @fleet.most_replicas)), :no_faults)
+  @mend(:no_faults)
+  @settle(:no_faults)
+
+  canary: Count = @rng.between(1, @cluster.controller.limits.desired)
+  soak: Count = @rng.between(0, 60)
+  @checked_tick(:release("good", Guard { canary, soak }), :no_faults)
+  (canary, soak)
+}
+
+test "a long soak pauses, goes on and starts over as the model does" (seed: u32, fleet: Fleet) {
+  set_time_limit(120s)
+  var trial = Trial(seed, fleet)
+  _ = trial.begin_long_trial()
+  for _ in 0..200 {
+    host = trial.rng.below(fleet.hosts)
+    event: Event = match trial.rng.below(40) {
+      0..=3 => :cut(host)
+      4 => :crash(host)
+      5 => :replicas(trial.rng.between(0, fleet.most_replicas))
+      6..=19 => :restart(host)
+      else => :heal(host)
+    }
+
+    trial.checked_tick(event, :all)
+    if trial.cluster.controller.trial_size() is none { break }
+  }
+}
+
+test "however often hosts go silent, canaries that stay ready are only watched for their soak" (
+  seed: u32,
+  fleet: Fleet,
+) {
+  set_time_limit(120s)
+  var trial = Trial(seed, fleet)
+  (canaries, soak) = trial.begin_long_trial()
+  var watched = 0  // ticks that ended with all the canaries known to be ready
+  for _ in 0..5000 {
+    host = trial.rng.below(fleet.hosts)
+    event: Event = if trial.rng.chance(0.1) { :cut(host) } else { :heal(host) }
+    trial.checked_tick(event, :cuts)
+    controller = trial.cluster.controller
+    if releases.count_known(controller.ledgers, "good", :ready) >= canaries { watched += 1 }
+
+    // The tick in which a soak begins isn't one of its ticks.
+    expect (controller.trial_size() is none) == (watched == 1 + soak)
+    if controller.trial_size() is none { return }
+  }
+
+  panic("the trial never passed")
+}
+
 test "closing hosts of a healthy service ends done whenever a release onto the others would" (
   seed: u32,
   fleet: Fleet,

@@ -74,6 +74,19 @@ spec fn version_in(ledgers: [Ledger], version: Str) -> Int {
   ledgers.sum(ledger => version_on(ledger, version))
 }
 
+// The unretired instances of this version that were last reported ready.
+spec fn reported_ready_on(ledger: Ledger, version: Str) -> Int {
+  ledger.entries.values().count(entry => entry.state == :ready and entry.version == version)
+}
+
+spec fn reported_ready_in(ledgers: [Ledger], version: Str) -> Int {
+  ledgers.sum(ledger => reported_ready_on(ledger, version))
+}
+
+spec fn known_ready_in(ledgers: [Ledger], version: Str) -> Int {
+  ledgers.sum(ledger => if ledger.is_silent { 0 } else { reported_ready_on(ledger, version) })
+}
+
 spec fn wanted_on(ledger: Ledger) -> Int {
   ledger.entries.values().count(entry => entry.state != :retiring)
 }
@@ -554,6 +567,25 @@ pub fn Controller.judge(edit self) -> List<Action> {
   // A release only finishes with the desired count known to be ready.
   claim if @goes_on_from(old self) and was.stage != :finished and @rollout.stage == :finished {
     0 < @limits.desired <= @count(:ready_new)
+  }
+
+  claim if @goes_on_from(old self) and was.is_on_trial() {
+    canaries = was.canaries(@limits.desired)
+    if reported_ready_in(@ledgers, @version) < canaries or @limits.desired == 0 {
+      // A soak starts over if too few would be ready even with the silent hosts' instances.
+      @rollout.stage == :gathering
+    } else if known_ready_in(@ledgers, @version) < canaries {
+      // A silence alone never starts a soak over, and a paused tick never counts toward one.
+      @rollout.is_on_trial() and @rollout.soaked() == was.soaked()
+    } else {
+      // Any other tick counts, and the trial passes as soon as enough have.
+      soaked = if was.soaked() is some(ticks) { ticks + 1 } else { 0 }
+      if was.guard is some(guard) and soaked < guard.soak {
+        @rollout.soaked() == soaked
+      } else {
+        not @rollout.is_on_trial()
+      }
+    }
   }
 
   if @rollout.stage == :finished { return [] }

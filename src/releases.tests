@@ -27,7 +27,8 @@ pub type Model {
   standing: List<Standing>,
   now: Int = 0,
   began: Int = 0,
-  soak_began: Int? = none,
+  pass_due: Int? = none,  // the tick in which the trial will pass, once its soak has begun
+  is_paused: Bool = false,
   has_passed: Bool = false,
   pub readonly has_aborted: Bool = false,
   pub readonly was_set_by_abort: Bool = false,
@@ -50,12 +51,12 @@ pub fn Model.canaries(self, replicas: Int) -> Int? {
   if guard.canary is some(canary) and canary < replicas { canary } else { replicas }
 }
 
-pub fn Model.is_soaking(self) -> Bool { @soak_began is not none and not @has_passed }
+pub fn Model.is_soaking(self) -> Bool { @pass_due is not none and not (@is_paused or @has_passed) }
 pub fn Model.awaits_deadline(self) -> Bool { @guard()?.deadline is not none }
 
 fn Model.begin(edit self, is_abort: Bool) {
   @began = @now
-  @soak_began = none
+  @pass_due = none
   @has_passed = false
   @was_set_by_abort = is_abort
 }
@@ -87,8 +88,18 @@ pub fn Model.tick(edit self, ledgers: [Ledger], replicas: Int) -> List<Action> {
 
   ready = count_known(ledgers, @version(), :ready)
   if @canaries(replicas) is some(canaries) {
-    @soak_began = if replicas > 0 and ready >= canaries { @soak_began else @now } else { none }
-    if @soak_began is some(tick) and @guard()?.soak == @now - tick {
+    entries = ledgers.flat_map(ledger => ledger.entries.values())
+    last_ready = entries.count(entry => entry.version == @version() and entry.state == :ready)
+    @is_paused = @pass_due is not none and ready < canaries <= last_ready
+    if @is_paused {
+      @pass_due = @pass_due.map(tick => tick + 1)
+    } else if replicas == 0 or ready < canaries {
+      @pass_due = none
+    } else if @pass_due is none {
+      @pass_due = @guard().map(guard => @now + guard.soak)
+    }
+
+    if @pass_due == @now {
       @has_passed = true
       decisions.push(:pass(@version()))
     }

@@ -24,6 +24,11 @@ pub type Rollout {
 
 pub spec fn Rollout.is_on_trial(self) -> Bool { @stage is :gathering | :soaking(_) }
 
+// The ticks that have counted toward the soak, or none if it hasn't begun or is over.
+pub spec fn Rollout.soaked(self) -> Int? {
+  if @stage is :soaking(ticks) { ticks } else { none }
+}
+
 // The lesser of `canary` and `replicas`.
 pub spec fn Rollout.canaries(self, desired: Int) -> Int {
   if @guard?.canary is some(canary) and canary < desired { canary } else { desired }
