@@ -37,6 +37,7 @@ may be unavailable, or 0.
 14. A run never ends done with an instance on a closed host.
 15. For a healthy service, closing a host ends done whenever a release onto the open hosts would.
 16. Only a comment is ever left unread.
+17. A silence alone never starts a soak over, and a paused tick never counts toward one.
 
 ## Other rules
 - Every version but the one that's wanted now is old. The controller retires unready old instances,
@@ -70,15 +71,16 @@ may be unavailable, or 0.
   so neither changes an exit code of 4.
 - A trial can begin with more than its canary count, as after a rollback to a release that had passed.
   They're kept, and those that are still unconfirmed can start during the trial.
-- A tick in which `replicas` is 0 makes a soak start over.
+- A tick in which `replicas` is 0 makes a soak start over, even a paused one.
 - While `replicas` is 0 and no instances are left, the verdict is `done`, even on trial, and a deadline
   still aborts the release. If `patience` runs out first, the reason is the trial's line, or after the
   trial `v2 can't finish while replicas is 0`.
 - A trial can pass and miss its deadline in the same tick, and then both are noted.
 - An abort can land on an earlier release of the same version, as in `abort v1 (failed), rollback to v1`.
 - The simulator calls a stall when only another event, a deadline, or a host going silent by bad luck
-  could change anything, so a slow release or a soak isn't one. The reasons come from what the
-  controller knows. A run goes on after a stall if events remain, or a deadline is pending.
+  could change anything, so a slow release isn't one, and nor is a soak unless it's paused. The reasons
+  come from what the controller knows. A run goes on after a stall if events remain, or a deadline is
+  pending.
 - The trial's line in the reasons gives all of its version that are known ready, even if that's more
   than the trial needs.
 - The first version is deployed on a perfect network before the clock starts, and `patience` doesn't

@@ -331,6 +331,9 @@ fn Controller.count_on(self, ledger: Ledger, group: Group) -> Int {
     == every _, entry in ledger.entries { @is_in(group, ledger, entry) }
   claim (result == 0) == every _, entry in ledger.entries { not @is_in(group, ledger, entry) }
   claim if group == :retiring { result == ledger.entries.size - wanted_on(ledger) }
+  claim if group == :ready_new {
+    result == if ledger.is_silent { 0 } else { reported_ready_on(ledger, @version) }
+  }
 
   ledger.entries.count((_, entry) => @is_in(group, ledger, entry))
 }
@@ -338,6 +341,7 @@ fn Controller.count_on(self, ledger: Ledger, group: Group) -> Int {
 pub fn Controller.count(self, group: Group) -> Int {
   claim result >= 0
   claim if group == :retiring { result == total_in(@ledgers) - wanted_in(@ledgers) }
+  claim if group == :ready_new { result == known_ready_in(@ledgers, @version) }
   claim if group == :failed_new and result > 0 { know_of_failure(@ledgers, @version) }
   claim if result == 0 {
     every ledger in @ledgers {
@@ -353,6 +357,18 @@ pub fn Controller.count(self, group: Group) -> Int {
 }
 
 pub fn Controller.count_unready_new(self) -> Int { @count(:failed_new) + @count(:starting_new) }
+
+// The unretired instances of the wanted version that silent hosts last reported ready.
+fn Controller.count_unheard_new(self) -> Int {
+  claim result == reported_ready_in(@ledgers, @version) - known_ready_in(@ledgers, @version)
+  claim result >= 0
+
+  @ledgers.sum(ledger => if ledger.is_silent {
+    ledger.entries.count((_, entry) => entry.state == :ready and entry.version == @version)
+  } else {
+    0
+  })
+}
 
 // Whether the host's instances are to be moved off it now. If not, they're treated like any others.
 fn Controller.is_vacating(self, ledger: Ledger) -> Bool {
@@ -592,7 +608,8 @@ pub fn Controller.judge(edit self) -> List<Action> {
   if @rollout.guard is not none and @count(:failed_new) > 0 { return @abort(:failed) }
 
   var actions = List<Action>()
-  if @rollout.tick(@count(:ready_new), @limits.desired) { actions.push(:pass(@version)) }
+  has_passed = @rollout.tick(@count(:ready_new), @count_unheard_new(), @limits.desired)
+  if has_passed { actions.push(:pass(@version)) }
   if @rollout.is_overdue() { actions.append(@abort(:deadline)) }
   actions
 }

@@ -32,7 +32,7 @@ fn true_reasons(hosts: [HostView], controller: Controller) -> List<Text> {
   var to_swap = ready_old + leaving.count(seen => seen.state == :ready and seen.is_new)
   var to_retire = ready_old, sentences = List<(Bool, Text)>()
   guard = controller.rollout.guard
-  if controller.rollout.stage is :gathering | :soaking(_) {
+  if controller.rollout.stage is :gathering | :soaking(_) | :paused(_) {
     canaries = min(guard?.canary else limits.desired, limits.desired)
     missing = canaries - hosts.sum(host => host.instances.count(seen => seen.is_new))
     to_swap = ready_old

@@ -10,7 +10,8 @@ pub data Guard {
 
 pub type Stage =
   | gathering     // on trial, with too few instances known to be ready
-  | soaking(Int)  // on trial, with enough since this many ticks ago
+  | soaking(Int)  // on trial, with enough, and this many ticks of its soak done
+  | paused(Int)   // the same, but there are only enough with those on silent hosts
   | replacing     // past its trial, or it never had one
   | finished
 
@@ -22,11 +23,11 @@ pub type Rollout {
   claim if @is_on_trial() { @guard is not none }
   claim if @stage == :finished { @guard is none }
 
-pub spec fn Rollout.is_on_trial(self) -> Bool { @stage is :gathering | :soaking(_) }
+pub spec fn Rollout.is_on_trial(self) -> Bool { @stage is :gathering | :soaking(_) | :paused(_) }
 
 // The ticks that have counted toward the soak, or none if it hasn't begun or is over.
 pub spec fn Rollout.soaked(self) -> Int? {
-  if @stage is :soaking(ticks) { ticks } else { none }
+  if @stage is :soaking(ticks) | :paused(ticks) { ticks } else { none }
 }
 
 // The lesser of `canary` and `replicas`.
@@ -73,9 +74,9 @@ pub fn Rollout.has_deadline(self) -> Bool { @guard?.deadline is not none }
 
 pub fn Rollout.is_overdue(self) -> Bool { @guard?.deadline is some(ticks) and @age > ticks }
 
-// Lets one tick pass, in which `ready` of its instances are known to be ready. Returns true if that
-// passes its trial.
-pub fn Rollout.tick(edit self, ready: Int, desired: Count) -> Bool {
+// Lets one tick pass, in which `ready` of its instances are known to be ready, and `unheard` more
+// were last reported ready by hosts that are now silent. Returns true if that passes its trial.
+pub fn Rollout.tick(edit self, ready: Int, unheard: Int, desired: Count) -> Bool {
   claim @is_a_tick_after(old self)
   claim result == ((old self).is_on_trial() and not @is_on_trial())
   claim if result { desired > 0 and ready >= (old self).canaries(desired) }
@@ -83,7 +84,7 @@ pub fn Rollout.tick(edit self, ready: Int, desired: Count) -> Bool {
     == (old @stage == :finished or (not @is_on_trial() and desired > 0 and ready >= desired))
 
   @age += 1
-  has_passed = @soak(ready, desired)
+  has_passed = @soak(ready, unheard, desired)
   if @stage == :replacing and 0 < desired <= ready {
     @stage = :finished
     @guard = none
@@ -92,11 +93,14 @@ pub fn Rollout.tick(edit self, ready: Int, desired: Count) -> Bool {
   has_passed
 }
 
-fn Rollout.soak(edit self, ready: Int, desired: Count) -> Bool {
+fn Rollout.soak(edit self, ready: Int, unheard: Int, desired: Count) -> Bool {
   guard = @guard else return false
   size = @trial_size(desired) else return false
-  soaked = if @stage is :soaking(ticks) { ticks + 1 } else { 0 }
-  @stage = if desired == 0 or ready < size {
+  so_far: Int? = if @stage is :soaking(ticks) | :paused(ticks) { ticks } else { none }
+  soaked = if so_far is some(ticks) { ticks + 1 } else { 0 }
+  @stage = if so_far is some(ticks) and ready < size <= ready + unheard {
+    :paused(ticks)
+  } else if desired == 0 or ready < size {
     :gathering
   } else if soaked < guard.soak {
     :soaking(soaked)

@@ -2,7 +2,7 @@
 fn stages(guard: Guard?, ticks: [(Int, Count)]) -> List<Stage> {
   var rollout = Rollout(guard), found = List<Stage>()
   for (ready, desired) in ticks {
-    _ = rollout.tick(ready, desired)
+    _ = rollout.tick(ready, unheard: 0, desired: desired)
     found.push(rollout.stage)
   }
 
@@ -38,4 +38,25 @@ test "nothing soaks, passes or finishes while no instance is desired" {
   expect stages(none, [(1, 0)]) == [Stage.replacing]
   expect stages(Guard {}, [(1, 0)]) == [Stage.gathering]
   expect stages(Guard { soak: 5 }, [(1, 1), (1, 0)]) == [Stage.soaking(0), :gathering]
+}
+
+test "silent hosts' instances pause a soak that has begun, if they make up the count" {
+  var rollout = Rollout(Guard { canary: 2, soak: 2 })
+  ticks: List<(Int, Int, Stage)> = [
+    (1, 1, :gathering),
+    (2, 0, :soaking(0)),
+    (0, 2, :paused(0)),
+    (0, 1, :gathering),
+    (0, 2, :gathering),
+    (2, 1, :soaking(0)),
+    (2, 0, :soaking(1)),
+    (1, 1, :paused(1)),
+    (1, 2, :paused(1)),
+    (2, 0, :replacing),
+  ]
+
+  for (ready, unheard, stage) in ticks {
+    _ = rollout.tick(ready, unheard, desired: 4)
+    expect rollout.stage == stage
+  }
 }
