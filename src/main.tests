@@ -939,3 +939,64 @@ test "a paused soak starts over when an answering host loses its canary" with sc
 
   expect_table(input, expected, exit_code: 0)
 }
+
+test "a stall names the closed host that the floor keeps an instance on" with scenarios {
+  input = """
+    running v1
+    replicas 6
+    surge 2
+    at 1 fail 1 v1
+    at 5 close h2
+    """
+
+  expected = """
+     tick   v1  ready  known  floor  total  counted  ceiling
+    start  6/6      6      6      6      6        6        8  done
+        1  5/6      5      6      6      6        6        8  fail 1 v1
+        2  5/6      5      5      6      6        6        8  stalled
+           - v1 has 1 instance not ready
+        5  5/6      5      5      6      6        8        8  close h2, create 2 v1
+        6  5/8      5      5      6      8        8        8
+        9  7/8      7      5      6      8        8        8
+       10  7/8      7      6      6      8        8        8  retire 1 v1
+       11  6/8      6      6      6      8        8        8
+       12  6/7      6      6      6      7        8        8
+       13  6/7      6      6      6      7        7        8  stalled
+           - v1 has 1 instance not ready
+           - can't move 1 instance off h2: 6 known ready, and the floor is 6
+    """
+
+  expect_table(input, expected, exit_code: 1)
+}
+
+test "a stall names each closed host by number, on trial or not" with scenarios {
+  input = """
+    running v1
+    replicas 4
+    surge 0
+    at 1 release v2 canary 1
+    at 1 close h3
+    at 1 close h1
+    at 5 release v3
+    """
+
+  expected = """
+     tick   v1  v2  v3  ready  known  floor  total  counted  ceiling
+    start  4/4   .   .      4      4      4      4        4        4  done
+        1  4/4   .   .      4      4      4      4        4        4  release v2 canary 1, close h3, close h1, stalled
+           - v2 is on trial, with 0 of 1 known ready
+           - surge and unavailable are both 0, which leaves no room for a swap
+           - can't create 1 more of v2: 4 counted, and the ceiling is 4
+           - can't retire 1 old instance: 4 known ready, and the floor is 4
+           - can't move 2 instances off h1: v2 is on trial
+           - can't move 1 instance off h3: v2 is on trial
+        5  4/4   .   .      4      4      4      4        4        4  release v3, stalled
+           - surge and unavailable are both 0, which leaves no room for a swap
+           - can't create 4 more of v3: 4 counted, and the ceiling is 4
+           - can't retire 4 old instances: 4 known ready, and the floor is 4
+           - can't move 2 instances off h1: 4 known ready, and the floor is 4
+           - can't move 1 instance off h3: 4 known ready, and the floor is 4
+    """
+
+  expect_table(input, expected, exit_code: 1)
+}

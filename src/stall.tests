@@ -136,15 +136,22 @@ test "a run isn't done while the limits keep an instance on a closed host" {
     stalled
     surge and unavailable are both 0, which leaves no room for a swap
     can't create 2 more of v1: 4 counted, and the ceiling is 4
+    can't move 2 instances off h2: 4 known ready, and the floor is 4
     """
   expect ending("at 1 close h1; at 1 close h2") == """
     stalled
     can't create 4 more of v1: every host is closed, full or silent
+    can't move 2 instances off h1: 4 known ready, and the floor is 4
+    can't move 2 instances off h2: 4 known ready, and the floor is 4
     """
 }
 
 test "a failed instance holds up a closing, until it recovers" {
   stuck = "surge 2; at 1 fail 1 v1; at 5 close h2"
-  expect ending(stuck) == "stalled\nv1 has 1 instance not ready"
+  expect ending(stuck) == """
+    stalled
+    v1 has 1 instance not ready
+    can't move 1 instance off h2: 4 known ready, and the floor is 4
+    """
   expect ending("{stuck}; at 50 recover v1") == "done"
 }
