@@ -32,7 +32,8 @@ fn true_reasons(hosts: [HostView], controller: Controller) -> List<Text> {
   var to_swap = ready_old + leaving.count(seen => seen.state == :ready and seen.is_new)
   var to_retire = ready_old, sentences = List<(Bool, Text)>()
   guard = controller.rollout.guard
-  if controller.rollout.stage is :gathering | :soaking(_) | :paused(_) {
+  is_on_trial = controller.rollout.stage is :gathering | :soaking(_) | :paused(_)
+  if is_on_trial {
     canaries = min(guard?.canary else limits.desired, limits.desired)
     missing = canaries - hosts.sum(host => host.instances.count(seen => seen.is_new))
     to_swap = ready_old
@@ -88,6 +89,19 @@ fn true_reasons(hosts: [HostView], controller: Controller) -> List<Text> {
       "{cant_retire}: {ready} known ready, and the floor is {floor}",
     ),
   ])
+
+  for index, host in hosts {
+    serving = host.instances.count(seen => seen.state == :ready)
+    is_held = host.is_closed and not host.is_silent and serving > 0
+    cant_move = "can't move {plural(serving, "instance")} off h{index + 1}"
+    sentences.append([
+      (is_held and is_on_trial, "{cant_move}: {version} is on trial"),
+      (
+        is_held and not is_on_trial and ready <= floor,
+        "{cant_move}: {ready} known ready, and the floor is {floor}",
+      ),
+    ])
+  }
 
   sentences.filter(pair => pair.0).map(pair => pair.1)
 }

@@ -1,6 +1,6 @@
 // Says why a controller that has ordered all it can hasn't finished, from what it knows itself.
 import ./controller { Controller, ready_in, total_in }
-import ./ledger { Ledger }
+import ./ledger { Ledger, ready_on }
 import ./scenario { host_name }
 
 fn instances(count: Int) -> Text { count.with_noun("instance", "instances") }
@@ -94,8 +94,18 @@ fn obstacles(controller: Controller) -> List<Text> {
   lines
 }
 
+// Every closed host that has instances known to be ready is named, with their count.
+spec fn name_closed_hosts(lines: [Text], ledgers: [Ledger]) -> Bool {
+  every host, ledger in ledgers {
+    not ledger.is_closed or ready_on(ledger) == 0 or any line in lines {
+      line.starts_with("can't move {instances(ready_on(ledger))} off h{host + 1}: ")
+    }
+  }
+}
+
 pub fn explain(controller: Controller) -> List<Text> {
   claim if controller.has_ordered_all() { not result.is_empty() }
+  claim name_closed_hosts(result, controller.ledgers)
 
   if controller.trial_size() is some(size) {
     ready = controller.count(:ready_new)
