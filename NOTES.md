@@ -1,13 +1,7 @@
 # Notes
 
 ## Open questions
-- **Should a closed host's starting instance be retired while a failed one is kept on an open host?**
-  The ticket on closing says to retire it, and rule 9 says not to. Rule 9 is kept: a starting or
-  unconfirmed instance of the wanted version waits until it's ready or has failed, or until no failed
-  one is kept. It's replaced meanwhile, and the host's other instances don't wait for it.
-- **Should a stall say that the floor keeps the wanted version on a closed host?** The ticket has no
-  line for that, and they aren't old, so `can't retire` leaves them out. The reasons say why their
-  replacements are missing or unready, and that surge and unavailable are both 0, if they are.
+None.
 
 ## Rules that must always hold
 The ceiling is the desired count plus the surge. The floor is the desired count less the number that
@@ -38,6 +32,7 @@ may be unavailable, or 0.
 15. For a healthy service, closing a host ends done whenever a release onto the open hosts would.
 16. Only a comment is ever left unread.
 17. A silence alone never starts a soak over, and a paused tick never counts toward one.
+18. A stall names every closed host that has an instance known ready.
 
 ## Other rules
 - Every version but the one that's wanted now is old. The controller retires unready old instances,
@@ -64,6 +59,8 @@ may be unavailable, or 0.
   host isn't noted empty until it has gone.
 - Until it's retired, an instance on a closed host still counts toward its release's soak and finish,
   and its failure still aborts a guarded release.
+- While a closed host's starting or unconfirmed instance waits for a failed one elsewhere (rule 9), it's
+  replaced, and the host's other instances don't wait for it. `can't move` doesn't count it.
 - Opening a host and closing it again is a new closing, even within one tick.
 - Surge and unavailable may both be 0. A release or a closing then stalls, and says so.
 - Releasing the version that's already wanted does nothing, whatever its parts. A rollback with no

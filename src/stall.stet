@@ -65,6 +65,10 @@ fn why_no_room(controller: Controller) -> Str {
   }
 }
 
+fn at_the_floor(controller: Controller) -> Text {
+  "{controller.known_ready()} known ready, and the floor is {controller.limits.floor()}"
+}
+
 // The limits that hold the controller back.
 fn obstacles(controller: Controller) -> List<Text> {
   claim if result.is_empty() and controller.has_ordered_all() {
@@ -86,9 +90,7 @@ fn obstacles(controller: Controller) -> List<Text> {
   healthy_old = controller.count_displaced()
   if healthy_old > 0 {
     blocked = "can't retire {healthy_old.with_noun("old instance", "old instances")}"
-    lines.push(
-      "{blocked}: {controller.known_ready()} known ready, and the floor is {limits.floor()}"
-    )
+    lines.push("{blocked}: {at_the_floor(controller)}")
   }
 
   lines
@@ -103,6 +105,30 @@ spec fn name_closed_hosts(lines: [Text], ledgers: [Ledger]) -> Bool {
   }
 }
 
+// What keeps ready instances, of any version, on closed hosts.
+fn held_moves(controller: Controller) -> List<Text> {
+  claim name_closed_hosts(result, controller.ledgers)
+
+  why = if controller.trial_size() is none {
+    at_the_floor(controller)
+  } else {
+    "{controller.version} is on trial"
+  }
+
+  var lines = List<Text>()
+  for host, ledger in controller.ledgers {
+    invariant name_closed_hosts(lines, controller.ledgers[..host])
+
+    if not ledger.is_closed or ledger.is_silent { continue }
+    ready = ledger.count_ready()
+    if ready > 0 {
+      lines.push("can't move {instances(ready)} off {host_name(host)}: {why}")
+    }
+  }
+
+  lines
+}
+
 pub fn explain(controller: Controller) -> List<Text> {
   claim if controller.has_ordered_all() { not result.is_empty() }
   claim name_closed_hosts(result, controller.ledgers)
@@ -110,7 +136,7 @@ pub fn explain(controller: Controller) -> List<Text> {
   if controller.trial_size() is some(size) {
     ready = controller.count(:ready_new)
     trial: List<Text> = ["{controller.version} is on trial, with {ready} of {size} known ready"]
-    return trial + causes(controller) + obstacles(controller)
+    return trial + causes(controller) + obstacles(controller) + held_moves(controller)
   }
 
   if controller.is_done() {
@@ -123,7 +149,7 @@ pub fn explain(controller: Controller) -> List<Text> {
     return ["the controller sees nothing to do, but its reports are behind"]
   }
 
-  reasons = causes(controller) + obstacles(controller)
+  reasons = causes(controller) + obstacles(controller) + held_moves(controller)
   prove if controller.has_ordered_all() { not reasons.is_empty() } by {
     if reasons.is_empty() { unhindered_is_done(controller) }
   }
