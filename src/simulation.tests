@@ -429,3 +429,24 @@ test "brief silences don't abort a good release with a long soak" {
 
   expect outcome == :done and lines.any(line => line.contains("is silent"))
 }
+
+test "a healthy release that silences keep going points to the timeout, which mends it" {
+  set_time_limit(120s)
+  text = """
+    running v1
+    replicas 20
+    hosts 10
+    surge 10
+    loss 60%
+    version v2 drain 3600
+    at 1 release v2
+    seed 2
+    """
+
+  expect printed(text).0.last_items(3).join("\n") == """
+    100001 . 20/25 20 20 20 25 25 30 out of time
+    - waiting for hosts to confirm 5 orders
+    - hosts went silent and came back 363 times, so a longer timeout may help
+    """
+  expect printed(text + "\ntimeout 30").0.last() == "42 . 20/20 20 20 20 20 20 30 done"
+}
