@@ -254,6 +254,20 @@ fn row_lines(cells: Str, take notes: List<Text>, verdict: Text?, cluster: Cluste
   lines
 }
 
+// The line on timeouts, if any, from all of a run's notes and the ticks that they were made in.
+fn timeout_advice(log: [(Int, Text)], last_event: Int) -> Text? {
+  var returns = 0
+  for index, (_, note) in log {
+    host = note.strip_suffix(" is back") else continue
+    went_silent = log[..index].last_where(earlier => earlier.1 == "{host} is silent")
+    if went_silent is some((tick, _)) and tick >= last_event { returns += 1 }
+  }
+
+  if returns == 0 { return none }
+  times = if returns == 1 { "1 time" } else { "{returns} times" }
+  "- hosts went silent and came back {times}, so a longer timeout may help"
+}
+
 // Returns the lines below the heading, the last verdict and the exit code.
 fn Plan.replay(self) -> (List<Text>, Text, u8) {
   var cluster = Cluster("v1", @limits, @hosts, @capacity, @seed)
@@ -264,8 +278,9 @@ fn Plan.replay(self) -> (List<Text>, Text, u8) {
 
   var last_columns = @columns(cluster, 0), last_verdict: Text? = verdict_at_rest(cluster, "v1")
   var lines = row_lines("start {last_columns}", [], last_verdict, cluster), played = 0
-  var closings = Closings {}
-  last_tick = (@cues.last()?.tick else 0) + @patience
+  var closings = Closings {}, log = List<(Int, Text)>()
+  last_event = @cues.last()?.tick else 0
+  last_tick = last_event + @patience
   for tick in 0..=last_tick {
     var notes = List<Text>()
     for cue in @cues.filter(cue => cue.tick == tick) {
@@ -285,6 +300,7 @@ fn Plan.replay(self) -> (List<Text>, Text, u8) {
     actions = cluster.tick(@environment)
     notes.append(news(before, cluster.controller, actions))
     notes.append(closings.news(cluster))
+    for note in notes { log.push((tick, note)) }
 
     var verdict: Text? = if tick == last_tick { "out of time" } else { none }
     if cluster.is_at_rest(@environment) {
@@ -300,6 +316,10 @@ fn Plan.replay(self) -> (List<Text>, Text, u8) {
       lines.append(row_lines("{tick} {columns}", notes, verdict, cluster))
       last_columns = columns
       last_verdict = verdict
+    }
+
+    if verdict == "out of time" and timeout_advice(log, last_event) is some(advice) {
+      lines.push(advice)
     }
 
     if is_deadline_pending and tick < last_tick { continue }
@@ -326,8 +346,7 @@ fn printed(text: Str) -> (List<Text>, Outcome) {
   (output.lines().map(line => line.words().list().join(" ")), outcome)
 }
 
-test "every printed row, verdict and reason is what a replay finds" (seed: u32) {
-  plan = Plan(seed, has_guards: each(false, true), has_closings: each(false, true))
+fn expect_replay(plan: Plan) {
   (lines, outcome) = printed(plan.written())
   heading = "tick {versions_in(plan.cues).join(" ")} ready known floor total counted ceiling"
   (expected_lines, verdict, exit_code) = plan.replay()
@@ -337,6 +356,20 @@ test "every printed row, verdict and reason is what a replay finds" (seed: u32) 
 
   // However a run stops short, the last thing that it prints is a reason.
   expect lines[lines.size - 1].starts_with("- ") == (verdict != "done")
+}
+
+test "every printed row, verdict and reason is what a replay finds" (seed: u32) {
+  expect_replay(Plan(seed, has_guards: each(false, true), has_closings: each(false, true)))
+}
+
+test "the same holds when hosts keep going silent, and time is short" (seed: u32) {
+  var plan = Plan(seed, has_guards: each(false, true), has_closings: each(false, true))
+  var rng = random.new(seed)
+  plan.hosts += rng.below(10)
+  plan.environment.conditions.loss = 70
+  plan.environment.timeout = rng.below(3)
+  plan.patience = rng.below(40)
+  expect_replay(plan)
 }
 
 test "a second stall is reported, with its own reasons" {

@@ -155,3 +155,11 @@ test "a failed instance holds up a closing, until it recovers" {
     """
   expect ending("{stuck}; at 50 recover v1") == "done"
 }
+
+test "a count of silences is written with commas" {
+  // Each host is silent from tick 0 until its first report.
+  text = "running v1\nreplicas 0\nhosts 1200\ntimeout 0\ndelay 3\npatience 3\n"
+  rows = simulation.run(scenario.parse(text + "at 0 release v2 deadline 9")).rows
+  expect rows[rows.size - 1].reasons.last()
+    == "hosts went silent and came back 1,200 times, so a longer timeout may help"
+}
