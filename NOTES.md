@@ -13,8 +13,8 @@ may be unavailable, or 0.
 4. An instance that has gone never comes back.
 5. If the hosts can be reached, the open ones have room, my version works and my limits allow a swap,
    I end up with exactly the count and version that I last asked for, once any failed instance has
-   recovered. A very large, lossy fleet may need a longer `timeout` for that. After an abort, the
-   version is the one that it rolled back to.
+   recovered. Any fleet whose hosts keep going silent may need a longer `timeout` for that, especially
+   with a long drain. After an abort, the version is the one that it rolled back to.
 6. If a release stops short, I'm told why.
 7. The same scenario and seed always print the same thing.
 8. A host that has reported for 1,000 ticks with no late report goes silent after exactly the usual

@@ -14,6 +14,14 @@ pub table Outcome | note: Str     | exit_code: u8 {
 
 pub data Run { rows: List<Row>, outcome: Outcome }
 
+// The silences that have begun since the latest event: the hosts that are still in one, and how
+// many have ended.
+type Silences { ongoing: Set<Int> = Set(), ended: Int = 0 }
+
+fn Silences.note_change(edit self, host: Int, is_silent: Bool) {
+  if is_silent { @ongoing.add(host) } else if @ongoing.swap_remove(host) { @ended += 1 }
+}
+
 // Deploys the first version by the usual rules, on a perfect network, before the clock starts.
 fn warmed_up(scenario: Scenario) -> Cluster {
   environment = Environment { behaviors: scenario.environment.behaviors }
@@ -38,7 +46,11 @@ fn describe_wave(actions: [Action]) -> List<Text> {
 }
 
 // Lets one tick pass, and returns notes on what the controller noticed and ordered.
-fn tick_with_notes(edit cluster: Cluster, environment: Environment) -> List<Text> {
+fn tick_with_notes(
+  edit cluster: Cluster,
+  environment: Environment,
+  edit silences: Silences,
+) -> List<Text> {
   was_silent = cluster.controller.ledgers.map(ledger => ledger.is_silent)
   was_vacated = cluster.controller.ledgers.map(ledger => ledger.is_vacated)
   actions = cluster.tick(environment)
@@ -46,6 +58,7 @@ fn tick_with_notes(edit cluster: Cluster, environment: Environment) -> List<Text
   var notes = List<Text>()
   for host, ledger in cluster.controller.ledgers {
     if ledger.is_silent == was_silent[host] { continue }
+    silences.note_change(host, ledger.is_silent)
     notes.push("{host_name(host)} {if ledger.is_silent { "is silent" } else { "is back" }}")
   }
 
@@ -68,10 +81,20 @@ fn judge(cluster: Cluster, environment: Environment, is_last_tick: Bool = false)
   if cluster.controller.is_backed_out { :backed_out } else { :done }
 }
 
-fn with_outcome(take row: Row, outcome: Outcome?, controller: Controller) -> Row {
+fn with_outcome(
+  take row: Row,
+  outcome: Outcome?,
+  controller: Controller,
+  silences: Silences,
+) -> Row {
   reached = outcome else return row
   row.notes.push(reached.note)
   if reached is :stalled | :out_of_time { row.reasons = stall.explain(controller) }
+  if reached == :out_of_time and silences.ended > 0 {
+    times = silences.ended.with_noun("time")
+    row.reasons.push("hosts went silent and came back {times}, so a longer timeout may help")
+  }
+
   row
 }
 
@@ -91,24 +114,25 @@ fn apply_with_note(edit cluster: Cluster, due: Scheduled) -> Text {
 pub fn run(scenario: Scenario) -> Run uses nothing {
   Scenario { environment, events, versions, .. } = scenario
   last_tick = (events.last()?.tick else 0) + scenario.patience
-  var cluster = warmed_up(scenario)
+  var cluster = warmed_up(scenario), silences = Silences {}
   var shown = judge(cluster, Environment {})  // what the latest row says
   start = Row { tick: none, counts: Counts.of(cluster, versions) }
-  var rows: List<Row> = [with_outcome(start, shown, cluster.controller)]
+  var rows: List<Row> = [with_outcome(start, shown, cluster.controller, silences)]
   var tick = 0, next_event = 0
   loop {
     var notes = List<Text>()
     while events.get(next_event) is some(due) and due.tick == tick {
       notes.push(apply_with_note(edit cluster, due))
       next_event += 1
+      silences = Silences {}
     }
 
-    notes.append(tick_with_notes(edit cluster, environment))
+    notes.append(tick_with_notes(edit cluster, environment, edit silences))
     counts = Counts.of(cluster, versions)
     outcome = judge(cluster, environment, is_last_tick: tick == last_tick)
     is_new_outcome = outcome is not none and outcome != shown
     if is_new_outcome or not notes.is_empty() or counts != rows[rows.size - 1].counts {
-      rows.push(with_outcome(Row { tick, counts, notes }, outcome, cluster.controller))
+      rows.push(with_outcome(Row { tick, counts, notes }, outcome, cluster.controller, silences))
       shown = outcome
     }
 

@@ -483,3 +483,9 @@ test "a healthy release that silences keep going points to the timeout, which me
     """
   expect printed(text + "\ntimeout 30").0.last() == "42 . 20/20 20 20 20 20 20 30 done"
 }
+
+test "with no events, every silence that has ended is counted" {
+  (lines, _) = printed("running v1\nreplicas 20\nhosts 20\nloss 70%\ntimeout 0\npatience 8")
+  expect lines.sum(line => line.count("is back")) == 21
+  expect lines.last() == "- hosts went silent and came back 21 times, so a longer timeout may help"
+}
