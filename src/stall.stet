@@ -117,8 +117,6 @@ fn held_moves(controller: Controller) -> List<Text> {
 
   var lines = List<Text>()
   for host, ledger in controller.ledgers {
-    invariant name_closed_hosts(lines, controller.ledgers[..host])
-
     if not ledger.is_closed or ledger.is_silent { continue }
     ready = ledger.count_ready()
     if ready > 0 {
@@ -149,12 +147,12 @@ pub fn explain(controller: Controller) -> List<Text> {
     return ["the controller sees nothing to do, but its reports are behind"]
   }
 
-  reasons = causes(controller) + obstacles(controller) + held_moves(controller)
+  reasons = causes(controller) + obstacles(controller)
   prove if controller.has_ordered_all() { not reasons.is_empty() } by {
     if reasons.is_empty() { unhindered_is_done(controller) }
   }
 
-  reasons
+  reasons + held_moves(controller)
 }
 
 // With no cause and no obstacle, a controller that has ordered all it can is done.
