@@ -100,7 +100,7 @@ fn obstacles(controller: Controller) -> List<Text> {
 spec fn name_closed_hosts(lines: [Text], ledgers: [Ledger]) -> Bool {
   every host, ledger in ledgers {
     not ledger.is_closed or ready_on(ledger) == 0 or any line in lines {
-      line.starts_with("can't move {instances(ready_on(ledger))} off h{host + 1}: ")
+      line.starts_with("can't move {ready_on(ledger).with_noun("instance")} off h{host + 1}: ")
     }
   }
 }
@@ -117,6 +117,9 @@ fn held_moves(controller: Controller) -> List<Text> {
 
   var lines = List<Text>()
   for host, ledger in controller.ledgers {
+    // The hosts so far have been named. Saying so spares the prover a long search.
+    invariant name_closed_hosts(lines, controller.ledgers[..host])
+
     if not ledger.is_closed or ledger.is_silent { continue }
     ready = ledger.count_ready()
     if ready > 0 {
