@@ -1,6 +1,6 @@
 // These tests run the real main on a simulated machine. They try the command itself: its arguments,
 // input and exit codes. Each feature's whole runs are in a file of their own, in cases/.
-import server/scenarios { CommandResult, run_command, start_command }
+import server/scenarios { CommandResult, run_command, start_command, write_file }
 
 const storm: [u8] = embed "../examples/storm.txt"
 
@@ -24,6 +24,48 @@ test "a run depends on its seed alone" with scenarios {
 
     expect run_command("storm") == first and run_command("storm --seed 1") == first
     expect run_command("storm --seed 2") != first
+  })
+}
+
+test "--seed takes the place of the scenario's seed" with scenarios {
+  input = """
+    running v1
+    replicas 3
+    surge 1
+    unavailable 1
+    hosts 2
+    seed 3
+    delay 1..4
+    loss 30%
+    repeats 20%
+    at 1 release v2
+    """
+
+  expected = """
+     tick   v1   v2  ready  known  floor  total  counted  ceiling
+    start  3/3    .      3      3      2      3        3        4  done
+        1  3/3    .      3      2      2      3        4        4  release v2, retire 1 v1, create 1 v2
+        3  2/3    .      2      2      2      3        4        4
+        4  2/2  0/1      2      2      2      3        4        4
+        6  2/2  0/1      2      2      2      3        4        4  create 1 v2
+        7  2/2  1/1      3      2      2      3        4        4
+        9  2/2  1/2      3      2      2      4        4        4
+       10  2/2  1/2      3      2      2      4        4        4  retire 1 v1
+       12  2/2  2/2      4      2      2      4        4        4
+       13  1/2  2/2      3      2      2      4        4        4
+       14  1/1  2/2      3      2      2      3        4        4
+       16  1/1  2/2      3      2      2      3        4        4  retire 1 v1
+       17  0/1  2/2      2      2      2      3        4        4  create 1 v2
+       18    .  2/2      2      2      2      2        4        4
+       19    .  2/2      2      2      2      2        3        4
+       20    .  2/3      2      2      2      3        3        4
+       23    .  3/3      3      2      2      3        3        4
+       26    .  3/3      3      3      2      3        3        4  done
+    """
+
+  with_tool(() => {
+    write_file("lossy.txt", input)
+    expect run_command("lossy.txt --seed 7") == CommandResult { stdout: "{expected}\n" }
   })
 }
 
@@ -77,6 +119,10 @@ test "a bad scenario exits with 2, and names its line" with scenarios {
     ),
     ("running v1\nreplicas 2\nat 1 close h4\n", "line 3: expected a host from h1 to h3, not 'h4'"),
     ("running v1\nreplicas 1\nat 3 rollback", "line 3: there's no release to roll back"),
+    (
+      "running v1\nreplicas 2\nat 1 release v2\nat 2 rollback\nat 3 rollback\n",
+      "line 5: there's no release to roll back",
+    ),
   )
 
   with_tool(() => { expect run_command("", input: input) == refusal(message) })

@@ -138,3 +138,53 @@ test "a release that finishes in the tick of its deadline isn't aborted" with sc
 
   expect_table(input, expected, exit_code: 0)
 }
+
+test "a trial that passes in the tick of its deadline is noted, and then aborted" with scenarios {
+  input = """
+    running v1
+    replicas 2
+    at 1 release v2 canary 1 deadline 5
+    """
+
+  expected = """
+     tick   v1   v2  ready  known  floor  total  counted  ceiling
+    start  2/2    .      2      2      2      2        2        3  done
+        1  2/2    .      2      2      2      2        3        3  release v2 canary 1 deadline 5, create 1 v2
+        2  2/2  0/1      2      2      2      3        3        3
+        5  2/2  1/1      3      2      2      3        3        3
+        6  2/2  1/1      3      2      2      3        3        3  v2 passed, abort v2 (deadline), rollback to v1, retire 1 v2
+        7  2/2  0/1      2      2      2      3        3        3
+        8  2/2    .      2      2      2      2        3        3
+        9  2/2    .      2      2      2      2        2        3  done
+    """
+
+  expect_table(input, expected, exit_code: 4)
+}
+
+test "a release can't finish while replicas is 0, so its deadline outlasts the run" with scenarios {
+  input = """
+    running v1
+    replicas 2
+    patience 20
+    at 1 release v2 canary 1 deadline 500
+    at 8 replicas 0
+    """
+
+  expected = """
+     tick   v1   v2  ready  known  floor  total  counted  ceiling
+    start  2/2    .      2      2      2      2        2        3  done
+        1  2/2    .      2      2      2      2        3        3  release v2 canary 1 deadline 500, create 1 v2
+        2  2/2  0/1      2      2      2      3        3        3
+        5  2/2  1/1      3      2      2      3        3        3
+        6  2/2  1/1      3      2      2      3        3        3  v2 passed, retire 1 v1
+        7  1/2  1/1      2      2      2      3        3        3
+        8  1/1  1/1      2      0      0      2        3        1  replicas 0, retire 1 v1, retire 1 v2
+        9  0/1  0/1      0      0      0      2        2        1
+       10    .    .      0      0      0      0        2        1
+       11    .    .      0      0      0      0        0        1  done
+       28    .    .      0      0      0      0        0        1  out of time
+           - v2 can't finish while replicas is 0
+    """
+
+  expect_table(input, expected, exit_code: 1)
+}

@@ -87,3 +87,42 @@ test "an instance that's starting again no longer counts as failed" with scenari
 
   expect_table(input, expected, exit_code: 0)
 }
+
+test "a lower ceiling withdraws a silent host's unconfirmed creations" with scenarios {
+  input = """
+    running v1
+    replicas 2
+    hosts 2
+    at 1 cut h2
+    at 1 replicas 8
+    at 30 replicas 2
+    at 50 heal h2
+    """
+
+  expected = """
+     tick   v1  ready  known  floor  total  counted  ceiling
+    start  2/2      2      2      2      2        2        3  done
+        1  2/2      2      2      8      2        8        9  cut h2, replicas 8, create 6 v1
+        2  2/5      2      2      8      5        8        9
+        5  5/5      5      2      8      5        8        9
+        6  5/5      5      5      8      5        8        9
+       12  5/5      5      4      8      5        9        9  h2 is silent, create 1 v1
+       13  5/6      5      4      8      6        9        9
+       16  6/6      6      4      8      6        9        9
+       17  6/6      6      5      8      6        9        9  stalled
+           - h2 is silent, with 4 instances counted but not known to be ready
+           - can't create 3 more of v1: 9 counted, and the ceiling is 9
+       30  6/6      6      2      2      6        9        3  replicas 2, retire 6 v1
+       31  3/6      3      2      2      6        9        3
+       32  3/3      3      2      2      3        9        3
+       33  3/3      3      2      2      3        6        3  stalled
+           - h2 is silent, with 4 instances counted but not known to be ready
+       50  3/3      3      2      2      3        6        3  heal h2
+       51  3/3      3      2      2      3        6        3  h2 is back, retire 1 v1
+       52  2/3      2      2      2      3        3        3
+       53  2/2      2      2      2      2        3        3
+       54  2/2      2      2      2      2        2        3  done
+    """
+
+  expect_table(input, expected, exit_code: 0)
+}

@@ -151,6 +151,54 @@ test "a crash long after two healed cuts is noticed in the usual time" with scen
   expect_table(input, expected, exit_code: 1)
 }
 
+test "the reason for having no room changes as full hosts go silent" with scenarios {
+  input = """
+    running v1
+    replicas 4
+    hosts 2
+    capacity 2
+    at 1 replicas 5
+    at 5 cut h2
+    at 25 cut h1
+    """
+
+  expected = """
+     tick   v1  ready  known  floor  total  counted  ceiling
+    start  4/4      4      4      4      4        4        5  done
+        1  4/4      4      4      5      4        4        6  replicas 5, stalled
+           - can't create 1 more of v1: every host is full
+        5  4/4      4      4      5      4        4        6  cut h2
+       16  4/4      4      2      5      4        4        6  h2 is silent, stalled
+           - h2 is silent, with 2 instances counted but not known to be ready
+           - can't create 3 more of v1: every host is full or silent
+       25  4/4      4      2      5      4        4        6  cut h1
+       36  4/4      4      0      5      4        4        6  h1 is silent, stalled
+           - h1 is silent, with 2 instances counted but not known to be ready
+           - h2 is silent, with 2 instances counted but not known to be ready
+           - can't create 5 more of v1: every host is silent
+    """
+
+  expect_table(input, expected, exit_code: 1)
+}
+
+test "a run can be out of time before a crash is noticed" with scenarios {
+  input = """
+    running v1
+    replicas 2
+    patience 0
+    at 1 crash h1
+    """
+
+  expected = """
+     tick   v1  ready  known  floor  total  counted  ceiling
+    start  2/2      2      2      2      2        2        3  done
+        1  1/1      1      2      2      1        2        3  crash h1, out of time
+           - the controller sees nothing to do, but its reports are behind
+    """
+
+  expect_table(input, expected, exit_code: 1)
+}
+
 test "a run that's out of time says how often hosts went silent and came back" with scenarios {
   input = """
     running v1
