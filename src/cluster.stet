@@ -3,12 +3,13 @@ part cluster_lemmas
 
 import random
 import ./controller {
-  Action, create_none, Controller, Count, Limits, confirmed_in, creations_fit, fits,
-  has_no_unready_old, have_no_news, keep_all_of, keep_floor, ready_in, retire_failed_first,
-  retire_none, total_in, know_of_failure, keep_closed,
+  Action, create_none, Controller, confirmed_in, creations_fit, fits, has_no_unready_old,
+  have_no_news, keep_all_of, keep_floor, ready_in, retire_failed_first, retire_none, total_in,
+  know_of_failure, keep_closed,
 }
 import ./host { Behavior, Host }
 import ./ledger { Ledger, confirmed_on }
+import ./limits { Count, Limits }
 import ./network { Channel, Conditions }
 import ./protocol { Orders, Report, Version }
 import ./rollout { Guard }

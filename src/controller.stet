@@ -1,16 +1,9 @@
 // The rules that the controller follows: which instance to create or retire next. It goes only by
 // its ledgers, and never sees the hosts themselves.
 import ./ledger { Entry, Ledger, confirmed_on, ready_on, version_on }
+import ./limits { Count, Limits }
 import ./protocol { Report, Version }
 import ./rollout { Guard, Rollout }
-
-// The limit only keeps the arithmetic and the memory in bounds.
-pub type Count = Int where 0 <= it <= 1_000_000
-
-pub data Limits { desired: Count, surge: Count, unavailable: Count }
-
-pub fn Limits.ceiling(self) -> Int { @desired + @surge }
-pub fn Limits.floor(self) -> Int { max(@desired - @unavailable, 0) }
 
 // "New" is the version that's wanted now, and "old" is any other, however many releases overlap.
 pub type Group =

@@ -1,5 +1,5 @@
 // How far one release has come, from its trial to its finish.
-import ./controller { Count }
+import ./limits { Count }
 
 // What a guarded release asks for.
 pub data Guard {

@@ -1,8 +1,8 @@
 // Reads a scenario: the settings of a simulation, and what happens at which tick. README.md gives
 // the format.
 import ./cluster { Environment, Event }
-import ./controller { Count, Limits }
 import ./host { Behavior }
+import ./limits { Count, Limits }
 import ./network { Conditions, Percent }
 import ./protocol { Version }
 import ./rollout { Guard }

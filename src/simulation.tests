@@ -2,8 +2,8 @@
 // The replay drives a cluster by hand, and works out each row for itself.
 import random
 import ./cluster { Event }
-import ./controller { Limits }
 import ./host { Behavior }
+import ./limits { Limits }
 import ./network { Conditions }
 import ./reasons
 import ./releases
