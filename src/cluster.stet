@@ -3,12 +3,12 @@ part cluster_lemmas
 
 import random
 import ./controller {
-  Action, create_none, Controller, confirmed_in, creations_fit, fits, has_no_unready_old,
-  have_no_news, keep_all_of, keep_floor, ready_in, retire_failed_first, retire_none, total_in,
-  know_of_failure, keep_closed,
+  Action, Controller, counted_in, create_none, creations_fit, fits, has_no_unready_old,
+  have_no_news, keep_all_of, keep_closed, keep_floor, know_of_failure, known_ready_in,
+  reported_ready_in, retire_failed_first, retire_none,
 }
 import ./host { Behavior, Host }
-import ./ledger { Ledger, confirmed_on }
+import ./ledger { Ledger, reported_ready_on }
 import ./limits { Count, Limits }
 import ./network { Channel, Conditions }
 import ./protocol { Orders, Report, Version }
@@ -108,9 +108,9 @@ spec fn hosts_follow(sites: [Site], earlier: [Site]) -> Bool {
   sites.size == earlier.size and every host, site in sites { site.host.follows(earlier[host].host) }
 }
 
-spec fn running_on(sites: [Site]) -> Int { sites.sum(site => site.host.instances.size) }
+spec fn real_total_in(sites: [Site]) -> Int { sites.sum(site => site.host.instances.size) }
 
-spec fn serving_on(sites: [Site]) -> Int {
+spec fn really_ready_in(sites: [Site]) -> Int {
   sites.sum(site => site.host.instances.values().count(instance => instance.status == :ready))
 }
 
@@ -241,7 +241,7 @@ pub fn Cluster.new(
   capacity: Int?,
   seed: Int,
 ) -> Cluster {
-  claim total_in(result.controller.ledgers) == 0
+  claim counted_in(result.controller.ledgers) == 0
   claim result.is_unharmed()
   claim result.controller.limits == limits and result.controller.capacity == capacity
 
@@ -264,7 +264,7 @@ fn Cluster.hear_from(edit self, host: Size, environment: Environment) {
     @controller.ledgers,
     (old @controller.ledgers).with_item_at(host, @controller.ledgers[host]),
   )
-  claim total_in(@controller.ledgers) <= total_in(old @controller.ledgers)
+  claim counted_in(@controller.ledgers) <= counted_in(old @controller.ledgers)
   claim had_turn(@sites[host], @controller.ledgers[host], site, ledger)
 
   reports = @sites[host].tick(environment, edit @rng)
@@ -288,13 +288,14 @@ fn Cluster.hear_from(edit self, host: Size, environment: Environment) {
 fn Cluster.hear_reports(edit self, environment: Environment) {
   claim @controller.limits == old @controller.limits
   claim @controller.version == old @controller.version
-  claim total_in(@controller.ledgers) <= total_in(old @controller.ledgers)
+  claim counted_in(@controller.ledgers) <= counted_in(old @controller.ledgers)
   claim retire_none(@controller.ledgers, old @controller.ledgers)
   claim create_none(@controller.ledgers, old @controller.ledgers)
   claim keep_closed(@controller.ledgers, old @controller.ledgers)
   claim @stopped_only_retired(old self)
   claim if (old self).is_unharmed() {
-    @is_unharmed() and confirmed_in(@controller.ledgers) >= confirmed_in(old @controller.ledgers)
+    @is_unharmed()
+      and reported_ready_in(@controller.ledgers) >= reported_ready_in(old @controller.ledgers)
   }
 
   @controller.tick(environment.timeout)
@@ -306,9 +307,9 @@ fn Cluster.hear_reports(edit self, environment: Environment) {
   }
 
   prove if (old self).is_unharmed() {
-    confirmed_in(@controller.ledgers) >= confirmed_in(old @controller.ledgers)
+    reported_ready_in(@controller.ledgers) >= reported_ready_in(old @controller.ledgers)
   } by {
-    confirmed_are_no_fewer(@controller.ledgers, old @controller.ledgers)
+    reported_ready_are_no_fewer(@controller.ledgers, old @controller.ledgers)
   }
 }
 
@@ -343,13 +344,13 @@ pub fn Cluster.tick(edit self, environment: Environment) -> List<Action> {
   claim @controller.keeps_to_canaries(old @controller.ledgers)
 
   // Whatever the network does, the controller counts every instance that really exists.
-  claim running_on(@sites) <= total_in(@controller.ledgers) by {
+  claim real_total_in(@sites) <= counted_in(@controller.ledgers) by {
     none_are_uncounted(@sites, @controller.ledgers)
   }
 
   // That count never rises above the ceiling, though it may be there after the ceiling is lowered.
-  claim total_in(@controller.ledgers)
-    <= max(total_in(old @controller.ledgers), limits.desired + limits.surge)
+  claim counted_in(@controller.ledgers)
+    <= max(counted_in(old @controller.ledgers), limits.desired + limits.surge)
 
   // Lowering the ceiling withdraws the creations that no longer fit, even on a silent host.
   claim creations_fit(@controller.ledgers, limits)
@@ -380,13 +381,13 @@ pub fn Cluster.tick(edit self, environment: Environment) -> List<Action> {
   // An instance is only stopped if the controller had retired it.
   claim @stopped_only_retired(old self)
 
-  // Unless an instance has failed or a host has crashed, as many really are ready as were confirmed
+  // Unless an instance has failed or a host has crashed, as many really are ready as were reported
   // to be, and that count doesn't fall below the floor, even while hosts are silent.
   claim if (old self).is_unharmed() {
     @is_unharmed()
-      and serving_on(@sites) >= confirmed_in(@controller.ledgers)
-      and confirmed_in(@controller.ledgers)
-        >= min(confirmed_in(old @controller.ledgers), limits.desired - limits.unavailable)
+      and really_ready_in(@sites) >= reported_ready_in(@controller.ledgers)
+      and reported_ready_in(@controller.ledgers)
+        >= min(reported_ready_in(old @controller.ledgers), limits.desired - limits.unavailable)
   }
 
   @hear_reports(environment)
@@ -395,7 +396,7 @@ pub fn Cluster.tick(edit self, environment: Environment) -> List<Action> {
   actions.append(@controller.reconcile())
   @send_orders(environment.conditions)
   proof wave_harms_none(self, heard)
-  proof wave_keeps_confirmed(@controller.ledgers, heard.controller.ledgers, limits)
+  proof wave_keeps_reported_ready(@controller.ledgers, heard.controller.ledgers, limits)
   actions
 }
 

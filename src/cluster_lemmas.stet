@@ -3,7 +3,7 @@ part of cluster
 
 proof fn none_are_uncounted(sites: [Site], ledgers: [Ledger]) {
   require are_covered(sites, ledgers)
-  claim running_on(sites) <= total_in(ledgers)
+  claim real_total_in(sites) <= counted_in(ledgers)
   claim every host, site in sites { site.host.instances.size <= ledgers[host].entries.size }
 
   if sites.size > 0 {
@@ -29,13 +29,13 @@ proof fn count_is_no_more<A: Copy + Owned, B: Copy + Owned>(
   )
 }
 
-proof fn confirmed_are_serving(sites: [Site], ledgers: [Ledger]) {
+proof fn reported_ready_are_really_ready(sites: [Site], ledgers: [Ledger]) {
   require are_unharmed(sites, ledgers)
-  claim confirmed_in(ledgers) <= serving_on(sites)
+  claim reported_ready_in(ledgers) <= really_ready_in(sites)
 
   if sites.size > 0 {
     last = sites.size - 1
-    confirmed_are_serving(sites[..last], ledgers[..last])
+    reported_ready_are_really_ready(sites[..last], ledgers[..last])
     count_is_no_more(
       ledgers[last].entries,
       entry => entry.state == :ready,
@@ -45,20 +45,20 @@ proof fn confirmed_are_serving(sites: [Site], ledgers: [Ledger]) {
   }
 }
 
-spec fn stays_confirmed(ledger: Ledger, earlier: Ledger) -> Bool {
+spec fn stays_reported_ready(ledger: Ledger, earlier: Ledger) -> Bool {
   every id, entry in earlier.entries {
     entry.state != :ready or ledger.entries.get(id)?.state == :ready
   }
 }
 
-proof fn confirmed_are_no_fewer(ledgers: [Ledger], earlier: [Ledger]) {
+proof fn reported_ready_are_no_fewer(ledgers: [Ledger], earlier: [Ledger]) {
   require ledgers.size == earlier.size
-  require every host, ledger in ledgers { stays_confirmed(ledger, earlier[host]) }
-  claim confirmed_in(ledgers) >= confirmed_in(earlier)
+  require every host, ledger in ledgers { stays_reported_ready(ledger, earlier[host]) }
+  claim reported_ready_in(ledgers) >= reported_ready_in(earlier)
 
   if ledgers.size > 0 {
     last = ledgers.size - 1
-    confirmed_are_no_fewer(ledgers[..last], earlier[..last])
+    reported_ready_are_no_fewer(ledgers[..last], earlier[..last])
     count_is_no_more(
       earlier[last].entries,
       entry => entry.state == :ready,
@@ -86,7 +86,7 @@ spec fn had_turn(site: Site, ledger: Ledger, earlier: Site, before: Ledger) -> B
     and ledger.keeps_closed_since(before)
     and (ledger.has_noted_vacancy() or not before.has_noted_vacancy())
     and (not earlier.is_unharmed(before)
-      or (site.is_unharmed(ledger) and stays_confirmed(ledger, before)))
+      or (site.is_unharmed(ledger) and stays_reported_ready(ledger, before)))
 }
 
 spec fn have_had_turns(cluster: Cluster, earlier: Cluster, turns: Int) -> Bool {
@@ -107,7 +107,7 @@ proof fn reports_harm_none(site: Site, ledger: Ledger, earlier: Site, before: Le
   claim if earlier.is_unharmed(before)
       and site.bears_out_reports(before)
       and bears_out(site.host, ledger.newest, before) {
-    site.is_unharmed(ledger) and stays_confirmed(ledger, before)
+    site.is_unharmed(ledger) and stays_reported_ready(ledger, before)
   }
 }
 
@@ -120,20 +120,23 @@ proof fn wave_harms_none(cluster: Cluster, earlier: Cluster) {
   }
 
   claim if earlier.is_unharmed() {
-    cluster.is_unharmed() and serving_on(cluster.sites) >= confirmed_in(cluster.controller.ledgers)
+    cluster.is_unharmed()
+      and really_ready_in(cluster.sites) >= reported_ready_in(cluster.controller.ledgers)
   }
 
   if earlier.is_unharmed() {
-    confirmed_are_serving(cluster.sites, cluster.controller.ledgers)
+    reported_ready_are_really_ready(cluster.sites, cluster.controller.ledgers)
   }
 }
 
-proof fn wave_keeps_confirmed(ledgers: [Ledger], earlier: [Ledger], limits: Limits) {
+proof fn wave_keeps_reported_ready(ledgers: [Ledger], earlier: [Ledger], limits: Limits) {
   require have_no_news(ledgers, earlier), keep_floor(ledgers, earlier, limits)
-  claim confirmed_in(ledgers) >= min(confirmed_in(earlier), limits.desired - limits.unavailable)
+  claim reported_ready_in(ledgers)
+    >= min(reported_ready_in(earlier), limits.desired - limits.unavailable)
 
-  // At the floor, the known ready instances are enough. Below it, no confirmed one was retired.
-  if ready_in(ledgers) < limits.desired - limits.unavailable {
-    confirmed_are_no_fewer(ledgers, earlier)
+  // At the floor, the known ready instances are enough. Below it, none that was reported ready
+  // was retired.
+  if known_ready_in(ledgers) < limits.desired - limits.unavailable {
+    reported_ready_are_no_fewer(ledgers, earlier)
   }
 }

@@ -2,7 +2,7 @@
 // themselves. In each tick, it takes in reports, judges the wanted release, and then gives orders.
 part controller_releases, controller_counts, controller_orders, controller_terms
 
-import ./ledger { Entry, Ledger, confirmed_on, ready_on, version_on }
+import ./ledger { Entry, Ledger, known_ready_on, reported_ready_on, version_counted_on }
 import ./limits { Count, Limits }
 import ./protocol { Report, Version }
 import ./rollout { Guard, Rollout }
@@ -46,7 +46,7 @@ pub fn Controller.tick(edit self, timeout: Int) {
   claim keep_all_of(@ledgers, old @ledgers)
   claim retire_none(@ledgers, old @ledgers) and create_none(@ledgers, old @ledgers)
   claim keep_closed(@ledgers, old @ledgers)
-  claim @limits == old @limits and total_in(@ledgers) == total_in(old @ledgers)
+  claim @limits == old @limits and counted_in(@ledgers) == counted_in(old @ledgers)
 
   for edit ledger in @ledgers { ledger.tick(timeout) }
 }
@@ -54,7 +54,7 @@ pub fn Controller.tick(edit self, timeout: Int) {
 pub fn Controller.is_done(self) -> Bool {
   claim result
     == (@has_only_ready_new()
-      and total_in(@ledgers) == @limits.desired
+      and counted_in(@ledgers) == @limits.desired
       and @counts_none_on_closed())
 
   @counted() == @count(:ready_new) == @limits.desired

@@ -27,16 +27,16 @@ table group_of(state: ledger.State, is_new: Bool, is_silent: Bool) -> Group {
 
 // Every instance that may exist, including unconfirmed creations and retirements.
 pub fn Controller.counted(self) -> Int {
-  claim result == total_in(@ledgers)
+  claim result == counted_in(@ledgers)
 
   @ledgers.sum(ledger => ledger.entries.size)
 }
 
 pub fn Controller.known_ready(self) -> Int {
-  claim result == ready_in(@ledgers)
-  claim if @has_only_ready_new() { result == total_in(@ledgers) }
+  claim result == known_ready_in(@ledgers)
+  claim if @has_only_ready_new() { result == counted_in(@ledgers) }
 
-  @ledgers.sum(ledger => if ledger.is_silent { 0 } else { ledger.count_ready() })
+  @ledgers.sum(ledger => ledger.known_ready())
 }
 
 fn Controller.is_in(self, group: Group, ledger: Ledger, entry: Entry) -> Bool {
@@ -49,9 +49,9 @@ fn Controller.count_on(self, ledger: Ledger, group: Group) -> Int {
   claim (result == ledger.entries.size)
     == every _, entry in ledger.entries { @is_in(group, ledger, entry) }
   claim (result == 0) == every _, entry in ledger.entries { not @is_in(group, ledger, entry) }
-  claim if group == :retiring { result == ledger.entries.size - wanted_on(ledger) }
+  claim if group == :retiring { result == ledger.entries.size - unretired_on(ledger) }
   claim if group == :ready_new {
-    result == if ledger.is_silent { 0 } else { reported_ready_on(ledger, @version) }
+    result == if ledger.is_silent { 0 } else { version_reported_ready_on(ledger, @version) }
   }
 
   ledger.entries.count((_, entry) => @is_in(group, ledger, entry))
@@ -59,8 +59,8 @@ fn Controller.count_on(self, ledger: Ledger, group: Group) -> Int {
 
 pub fn Controller.count(self, group: Group) -> Int {
   claim result >= 0
-  claim if group == :retiring { result == total_in(@ledgers) - wanted_in(@ledgers) }
-  claim if group == :ready_new { result == known_ready_in(@ledgers, @version) }
+  claim if group == :retiring { result == counted_in(@ledgers) - unretired_in(@ledgers) }
+  claim if group == :ready_new { result == version_known_ready_in(@ledgers, @version) }
   claim if group == :failed_new and result > 0 { know_of_failure(@ledgers, @version) }
   claim if result == 0 {
     every ledger in @ledgers {
@@ -68,7 +68,7 @@ pub fn Controller.count(self, group: Group) -> Int {
     }
   }
 
-  claim (result == total_in(@ledgers)) == every ledger in @ledgers {
+  claim (result == counted_in(@ledgers)) == every ledger in @ledgers {
     every _, entry in ledger.entries { @is_in(group, ledger, entry) }
   }
 
@@ -78,8 +78,9 @@ pub fn Controller.count(self, group: Group) -> Int {
 pub fn Controller.count_unready_new(self) -> Int { @count(:failed_new) + @count(:starting_new) }
 
 // The unretired instances of the wanted version that silent hosts last reported ready.
-fn Controller.count_unheard_new(self) -> Int {
-  claim result == reported_ready_in(@ledgers, @version) - known_ready_in(@ledgers, @version)
+fn Controller.count_silent_ready_new(self) -> Int {
+  claim result
+    == version_reported_ready_in(@ledgers, @version) - version_known_ready_in(@ledgers, @version)
   claim result >= 0
 
   @ledgers.sum(ledger => if ledger.is_silent {
@@ -129,7 +130,7 @@ pub fn Controller.count_new(self) -> Int {
 pub fn Controller.count_missing(self) -> Int {
   claim result
     == if @rollout.is_on_trial() {
-      @rollout.canaries(@limits.desired) - version_in(@ledgers, @version)
+      @rollout.canaries(@limits.desired) - version_counted_in(@ledgers, @version)
     } else {
       @limits.desired - @count_new()
     }

@@ -38,7 +38,7 @@ fn Controller.group_to_shrink(self) -> Group? {
   claim result == :unready_old or has_no_unready_old(@ledgers, @version)
   claim if result is some(:starting_new | :stranded_new) { keep_no_failed(@ledgers) }
   claim if result is some(:ready_old | :ready_new) {
-    ready_in(@ledgers) > @limits.desired - @limits.unavailable
+    known_ready_in(@ledgers) > @limits.desired - @limits.unavailable
   }
 
   if @count(:unready_old) > 0 { return :unready_old }
@@ -65,10 +65,11 @@ fn Controller.group_to_shrink(self) -> Group? {
 fn Controller.retire_one(edit self, group: Group) -> Version {
   claim keep_all_of(@ledgers, old @ledgers)
   claim @limits == old @limits and @version == old @version
-  claim total_in(@ledgers) == total_in(old @ledgers)
-  claim ready_in(@ledgers) == ready_in(old @ledgers) - Int(group is :ready_old | :ready_new)
+  claim counted_in(@ledgers) == counted_in(old @ledgers)
+  claim known_ready_in(@ledgers)
+    == known_ready_in(old @ledgers) - Int(group is :ready_old | :ready_new)
   claim have_no_news(@ledgers, old @ledgers) and create_none(@ledgers, old @ledgers)
-  claim version_in(@ledgers, @version) == version_in(old @ledgers, @version)
+  claim version_counted_in(@ledgers, @version) == version_counted_in(old @ledgers, @version)
   claim group == :unknown or every host, ledger in @ledgers {
     ledger.spares_ready_since((old @ledgers)[host])
       or (not ledger.is_silent and group is :ready_old | :ready_new)
@@ -97,16 +98,17 @@ pub fn Controller.step(edit self) -> Action? {
   claim @limits == old @limits and @version == old @version
 
   // Nothing is created above the ceiling.
-  claim total_in(@ledgers) <= max(total_in(old @ledgers), @limits.desired + @limits.surge)
+  claim counted_in(@ledgers) <= max(counted_in(old @ledgers), @limits.desired + @limits.surge)
   claim if result is none { creations_fit(@ledgers, @limits) }
 
   // No retirement takes the known ready count below the floor.
-  claim ready_in(@ledgers) >= min(ready_in(old @ledgers), @limits.desired - @limits.unavailable)
+  claim known_ready_in(@ledgers)
+    >= min(known_ready_in(old @ledgers), @limits.desired - @limits.unavailable)
   claim keep_floor(@ledgers, old @ledgers, @limits)
 
   // Until every unready old instance is retired, no healthy one is, and the controller doesn't
   // wait.
-  claim if ready_in(@ledgers) < ready_in(old @ledgers) or result is none {
+  claim if known_ready_in(@ledgers) < known_ready_in(old @ledgers) or result is none {
     has_no_unready_old(old @ledgers, @version)
   }
 
@@ -116,7 +118,7 @@ pub fn Controller.step(edit self) -> Action? {
   // Nothing is created above a trial's canary count.
   claim @keeps_to_canaries(old @ledgers)
   claim if create_none(@ledgers, old @ledgers) {
-    version_in(@ledgers, @version) == version_in(old @ledgers, @version)
+    version_counted_in(@ledgers, @version) == version_counted_in(old @ledgers, @version)
   }
 
   if @group_to_shrink() is some(group) { return :retire(@retire_one(group)) }
@@ -131,9 +133,10 @@ pub fn Controller.step(edit self) -> Action? {
 pub fn Controller.reconcile(edit self) -> List<Action> {
   claim keep_all_of(@ledgers, old @ledgers) and have_no_news(@ledgers, old @ledgers)
   claim @limits == old @limits and @version == old @version
-  claim total_in(@ledgers) <= max(total_in(old @ledgers), @limits.desired + @limits.surge)
+  claim counted_in(@ledgers) <= max(counted_in(old @ledgers), @limits.desired + @limits.surge)
   claim creations_fit(@ledgers, @limits)
-  claim ready_in(@ledgers) >= min(ready_in(old @ledgers), @limits.desired - @limits.unavailable)
+  claim known_ready_in(@ledgers)
+    >= min(known_ready_in(old @ledgers), @limits.desired - @limits.unavailable)
   claim keep_floor(@ledgers, old @ledgers, @limits)
   claim has_no_unready_old(@ledgers, @version)
   claim retire_failed_first(@ledgers, old @ledgers, @version)

@@ -73,10 +73,10 @@ pub fn Controller.judge(edit self) -> List<Action> {
 
   claim if @goes_on_from(old self) and was.is_on_trial() {
     canaries = was.canaries(@limits.desired)
-    if reported_ready_in(@ledgers, @version) < canaries or @limits.desired == 0 {
+    if version_reported_ready_in(@ledgers, @version) < canaries or @limits.desired == 0 {
       // A soak starts over if too few would be ready even with the silent hosts' instances.
       @rollout.stage == :gathering
-    } else if known_ready_in(@ledgers, @version) < canaries {
+    } else if version_known_ready_in(@ledgers, @version) < canaries {
       // A silence alone never starts a soak over, and a paused tick never counts toward one.
       @rollout.is_on_trial() and @rollout.soaked() == was.soaked()
     } else {
@@ -94,7 +94,7 @@ pub fn Controller.judge(edit self) -> List<Action> {
   if @rollout.guard is not none and @count(:failed_new) > 0 { return @abort(:failed) }
 
   var actions = List<Action>()
-  has_passed = @rollout.tick(@count(:ready_new), @count_unheard_new(), @limits.desired)
+  has_passed = @rollout.tick(@count(:ready_new), @count_silent_ready_new(), @limits.desired)
   if has_passed { actions.push(:pass(@version)) }
   if @rollout.is_overdue() { actions.append(@abort(:deadline)) }
   actions

@@ -1,44 +1,55 @@
 // The terms that the controller's claims are written in. None of this runs.
 // They're written from the spec, apart from the code that they check.
+//
+// A count that ends in `_on` is of one host, and one that ends in `_in` is of them all. One that
+// begins with `version_` is of a single version.
 part of controller
 
 pub spec fn fits(count: Int, capacity: Int?) -> Bool {
   if capacity is some(most) { count <= max(most, 0) } else { true }
 }
 
-pub spec fn total_in(ledgers: [Ledger]) -> Int { ledgers.sum(ledger => ledger.entries.size) }
+pub spec fn counted_in(ledgers: [Ledger]) -> Int { ledgers.sum(ledger => ledger.entries.size) }
 
-pub spec fn confirmed_in(ledgers: [Ledger]) -> Int { ledgers.sum(ledger => confirmed_on(ledger)) }
+pub spec fn reported_ready_in(ledgers: [Ledger]) -> Int {
+  ledgers.sum(ledger => reported_ready_on(ledger))
+}
 
-pub spec fn ready_in(ledgers: [Ledger]) -> Int { ledgers.sum(ledger => ready_on(ledger)) }
+pub spec fn known_ready_in(ledgers: [Ledger]) -> Int {
+  ledgers.sum(ledger => known_ready_on(ledger))
+}
 
-spec fn version_in(ledgers: [Ledger], version: Str) -> Int {
-  ledgers.sum(ledger => version_on(ledger, version))
+spec fn version_counted_in(ledgers: [Ledger], version: Str) -> Int {
+  ledgers.sum(ledger => version_counted_on(ledger, version))
 }
 
 // The unretired instances of this version that were last reported ready.
-spec fn reported_ready_on(ledger: Ledger, version: Str) -> Int {
+spec fn version_reported_ready_on(ledger: Ledger, version: Str) -> Int {
   ledger.entries.values().count(entry => entry.state == :ready and entry.version == version)
 }
 
-spec fn reported_ready_in(ledgers: [Ledger], version: Str) -> Int {
-  ledgers.sum(ledger => reported_ready_on(ledger, version))
+spec fn version_reported_ready_in(ledgers: [Ledger], version: Str) -> Int {
+  ledgers.sum(ledger => version_reported_ready_on(ledger, version))
 }
 
-spec fn known_ready_in(ledgers: [Ledger], version: Str) -> Int {
-  ledgers.sum(ledger => if ledger.is_silent { 0 } else { reported_ready_on(ledger, version) })
+spec fn version_known_ready_in(ledgers: [Ledger], version: Str) -> Int {
+  ledgers.sum(ledger => if ledger.is_silent {
+    0
+  } else {
+    version_reported_ready_on(ledger, version)
+  })
 }
 
-spec fn wanted_on(ledger: Ledger) -> Int {
+spec fn unretired_on(ledger: Ledger) -> Int {
   ledger.entries.values().count(entry => entry.state != :retiring)
 }
 
-spec fn wanted_in(ledgers: [Ledger]) -> Int { ledgers.sum(ledger => wanted_on(ledger)) }
+spec fn unretired_in(ledgers: [Ledger]) -> Int { ledgers.sum(ledger => unretired_on(ledger)) }
 
 // An unconfirmed creation is ordered again every tick, so it has to fit under today's ceiling,
 // along with all else that hasn't been retired.
 pub spec fn creations_fit(ledgers: [Ledger], limits: Limits) -> Bool {
-  wanted_in(ledgers) <= limits.desired + limits.surge or every ledger in ledgers {
+  unretired_in(ledgers) <= limits.desired + limits.surge or every ledger in ledgers {
     every _, entry in ledger.entries { entry.state != :unconfirmed }
   }
 }
@@ -83,7 +94,7 @@ pub spec fn keep_closed(ledgers: [Ledger], earlier: [Ledger]) -> Bool {
 pub spec fn Controller.keeps_to_canaries(self, earlier: [Ledger]) -> Bool {
   not @rollout.is_on_trial()
     or create_none(@ledgers, earlier)
-    or version_in(@ledgers, @version) <= @rollout.canaries(@limits.desired)
+    or version_counted_in(@ledgers, @version) <= @rollout.canaries(@limits.desired)
 }
 
 // If an instance that's reported ready has been retired since then, its host is answering, and the
@@ -91,7 +102,7 @@ pub spec fn Controller.keeps_to_canaries(self, earlier: [Ledger]) -> Bool {
 pub spec fn keep_floor(ledgers: [Ledger], earlier: [Ledger], limits: Limits) -> Bool {
   ledgers.size == earlier.size and every host, ledger in ledgers {
     ledger.spares_ready_since(earlier[host])
-      or (not ledger.is_silent and ready_in(ledgers) >= limits.desired - limits.unavailable)
+      or (not ledger.is_silent and known_ready_in(ledgers) >= limits.desired - limits.unavailable)
   }
 }
 
@@ -165,7 +176,7 @@ pub spec fn Controller.has_moved_all(self) -> Bool {
       match entry.state {
         :retiring => true
         :failed => false
-        :ready => ready_in(@ledgers) <= max(@limits.desired - @limits.unavailable, 0)
+        :ready => known_ready_in(@ledgers) <= max(@limits.desired - @limits.unavailable, 0)
         :starting | :unconfirmed => know_of_failure(@ledgers, @version)
       }
     }
@@ -178,6 +189,6 @@ pub spec fn Controller.has_ordered_all(self) -> Bool {
   @group_to_shrink() is none
     and has_no_unready_old(@ledgers, @version)
     and @has_moved_all()
-    and (@staying() <= @limits.desired or ready_in(@ledgers) <= @limits.desired)
+    and (@staying() <= @limits.desired or known_ready_in(@ledgers) <= @limits.desired)
     and (@count_missing() <= 0 or @counted() >= @limits.ceiling() or @host_with_room() is none)
 }

@@ -49,18 +49,18 @@ pub type Ledger {
 // Whether the latest report came 1,000 ticks or more after the last late one.
 spec fn Ledger.has_been_punctual(self) -> Bool { @punctual_ticks - @quiet_ticks >= 1000 }
 
-// The instances that were reported ready and haven't been retired, for claims.
-pub spec fn confirmed_on(ledger: Ledger) -> Int {
+// The instances that were last reported ready and haven't been retired, for claims.
+pub spec fn reported_ready_on(ledger: Ledger) -> Int {
   ledger.entries.values().count(entry => entry.state == :ready)
 }
 
 // Those are only known to be ready while the host is answering.
-pub spec fn ready_on(ledger: Ledger) -> Int {
-  if ledger.is_silent { 0 } else { confirmed_on(ledger) }
+pub spec fn known_ready_on(ledger: Ledger) -> Int {
+  if ledger.is_silent { 0 } else { reported_ready_on(ledger) }
 }
 
 // Every instance of this version that's counted, whatever its state.
-pub spec fn version_on(ledger: Ledger, version: Str) -> Int {
+pub spec fn version_counted_on(ledger: Ledger, version: Str) -> Int {
   ledger.entries.values().count(entry => entry.version == version)
 }
 
@@ -157,8 +157,8 @@ pub fn Ledger.create(edit self, version: Str) {
   claim @keeps_all_of(old self)
   claim @has_no_news_since(old self) and @retires_none_since(old self)
   claim @entries.size == old @entries.size + 1
-  claim ready_on(self) == ready_on(old self)
-  claim version_on(self, version) == version_on(old self, version) + 1
+  claim known_ready_on(self) == known_ready_on(old self)
+  claim version_counted_on(self, version) == version_counted_on(old self, version) + 1
 
   @entries[@next_id] = Entry { version, state: :unconfirmed }
   @next_id += 1
@@ -176,9 +176,12 @@ pub fn Ledger.retire(edit self, id: Int) {
   }
 
   claim @entries.size == old @entries.size
-  claim every version: Text { version_on(self, version) == version_on(old self, version) }
-  claim ready_on(self)
-    == ready_on(old self) - Int(not @is_silent and (old @entries)[id].state == :ready)
+  claim every version: Text {
+    version_counted_on(self, version) == version_counted_on(old self, version)
+  }
+
+  claim known_ready_on(self)
+    == known_ready_on(old self) - Int(not @is_silent and (old @entries)[id].state == :ready)
 
   @entries[id].state = :retiring
 }
@@ -247,7 +250,9 @@ pub fn Ledger.tick(edit self, timeout: Int) {
   @note_vacancy()
 }
 
-pub fn Ledger.count_ready(self) -> Int { @entries.count((_, entry) => entry.state == :ready) }
+pub fn Ledger.known_ready(self) -> Int {
+  if @is_silent { 0 } else { @entries.count((_, entry) => entry.state == :ready) }
+}
 
 // The orders that the host hasn't yet been seen to carry out.
 pub fn Ledger.count_awaited(self) -> Int {

@@ -74,18 +74,18 @@ pub fn Rollout.has_deadline(self) -> Bool { @guard?.deadline is not none }
 
 pub fn Rollout.is_overdue(self) -> Bool { @guard?.deadline is some(ticks) and @age > ticks }
 
-// Lets one tick pass, in which `ready` of its instances are known to be ready, and `unheard` more
-// were last reported ready by hosts that are now silent. Returns true if that passes its trial.
-pub fn Rollout.tick(edit self, ready: Int, unheard: Int, desired: Count) -> Bool {
+// Lets one tick pass. `silent_ready` counts its instances that were last reported ready, but by
+// hosts that are now silent. Returns true if the tick passes its trial.
+pub fn Rollout.tick(edit self, known_ready: Int, silent_ready: Int, desired: Count) -> Bool {
   claim @is_a_tick_after(old self)
   claim result == ((old self).is_on_trial() and not @is_on_trial())
-  claim if result { desired > 0 and ready >= (old self).canaries(desired) }
+  claim if result { desired > 0 and known_ready >= (old self).canaries(desired) }
   claim (@stage == :finished)
-    == (old @stage == :finished or (not @is_on_trial() and desired > 0 and ready >= desired))
+    == (old @stage == :finished or (not @is_on_trial() and desired > 0 and known_ready >= desired))
 
   @age += 1
-  has_passed = @soak(ready, unheard, desired)
-  if @stage == :replacing and 0 < desired <= ready {
+  has_passed = @soak(known_ready, silent_ready, desired)
+  if @stage == :replacing and 0 < desired <= known_ready {
     @stage = :finished
     @guard = none
   }
@@ -93,14 +93,14 @@ pub fn Rollout.tick(edit self, ready: Int, unheard: Int, desired: Count) -> Bool
   has_passed
 }
 
-fn Rollout.soak(edit self, ready: Int, unheard: Int, desired: Count) -> Bool {
+fn Rollout.soak(edit self, known_ready: Int, silent_ready: Int, desired: Count) -> Bool {
   guard = @guard else return false
   size = @trial_size(desired) else return false
   so_far: Int? = if @stage is :soaking(ticks) | :paused(ticks) { ticks } else { none }
   soaked = if so_far is some(ticks) { ticks + 1 } else { 0 }
-  @stage = if so_far is some(ticks) and ready < size <= ready + unheard {
+  @stage = if so_far is some(ticks) and known_ready < size <= known_ready + silent_ready {
     :paused(ticks)
-  } else if desired == 0 or ready < size {
+  } else if desired == 0 or known_ready < size {
     :gathering
   } else if soaked < guard.soak {
     :soaking(soaked)

@@ -1,8 +1,8 @@
 // Returns the stage after each tick, given how many are known ready in it and how many are desired.
 fn stages(guard: Guard?, ticks: [(Int, Count)]) -> List<Stage> {
   var rollout = Rollout(guard), found = List<Stage>()
-  for (ready, desired) in ticks {
-    _ = rollout.tick(ready, unheard: 0, desired: desired)
+  for (known_ready, desired) in ticks {
+    _ = rollout.tick(known_ready, silent_ready: 0, desired: desired)
     found.push(rollout.stage)
   }
 
@@ -55,8 +55,8 @@ test "silent hosts' instances pause a soak that has begun, if they make up the c
     (2, 0, :replacing),
   ]
 
-  for (ready, unheard, stage) in ticks {
-    _ = rollout.tick(ready, unheard, desired: 4)
+  for (known_ready, silent_ready, stage) in ticks {
+    _ = rollout.tick(known_ready, silent_ready, desired: 4)
     expect rollout.stage == stage
   }
 }

@@ -1,6 +1,6 @@
 // Says why a controller that has ordered all it can hasn't finished, from what it knows itself.
-import ./controller { Controller, ready_in, total_in }
-import ./ledger { Ledger, ready_on }
+import ./controller { Controller, counted_in, known_ready_in }
+import ./ledger { Ledger, known_ready_on }
 import ./scenario { host_name }
 
 fn instances(count: Int) -> Text { count.with_noun("instance", "instances") }
@@ -99,8 +99,10 @@ fn obstacles(controller: Controller) -> List<Text> {
 // Every closed host that has instances known to be ready is named, with their count.
 spec fn name_closed_hosts(lines: [Text], ledgers: [Ledger]) -> Bool {
   every host, ledger in ledgers {
-    not ledger.is_closed or ready_on(ledger) == 0 or any line in lines {
-      line.starts_with("can't move {ready_on(ledger).with_noun("instance")} off h{host + 1}: ")
+    not ledger.is_closed or known_ready_on(ledger) == 0 or any line in lines {
+      line.starts_with(
+        "can't move {known_ready_on(ledger).with_noun("instance")} off h{host + 1}: "
+      )
     }
   }
 }
@@ -120,8 +122,8 @@ fn held_moves(controller: Controller) -> List<Text> {
     // The hosts so far have been named. Saying so spares the prover a long search.
     invariant name_closed_hosts(lines, controller.ledgers[..host])
 
-    if not ledger.is_closed or ledger.is_silent { continue }
-    ready = ledger.count_ready()
+    if not ledger.is_closed { continue }
+    ready = ledger.known_ready()
     if ready > 0 {
       lines.push("can't move {instances(ready)} off {host_name(host)}: {why}")
     }
@@ -166,10 +168,10 @@ proof fn unhindered_is_done(controller: Controller) {
   require controller.count_displaced() <= 0, controller.staying() >= controller.limits.desired
   claim controller.is_done()
 
-  spec counted = total_in(controller.ledgers)
+  spec counted = counted_in(controller.ledgers)
   prove controller.count(:ready_old) == 0
   prove controller.has_only_ready_new()
-  prove ready_in(controller.ledgers) == counted
+  prove known_ready_in(controller.ledgers) == counted
   prove controller.counts_none_on_closed() or controller.staying() < counted
   prove controller.counts_none_on_closed()
   prove controller.staying() == counted
