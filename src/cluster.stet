@@ -34,7 +34,7 @@ pub type Event =
   | heal(Size)
   | crash(Size)
   | restart(Size)
-  | sicken(Count, Version)
+  | fail(Count, Version)
   | recover(Version)
 
 pub type NothingToRollBack {}
@@ -218,9 +218,9 @@ spec fn Cluster.stopped_only_retired(self, earlier: Cluster) -> Bool {
 pub proof fn closed_hosts_are_really_empty(cluster: Cluster) {
   spec ledgers = cluster.controller.ledgers
 
-  // A host has no instance for as long as it's marked as vacated.
+  // A host has no instance for as long as it's noted empty.
   claim every host, site in cluster.sites {
-    not ledgers[host].is_vacated or site.host.instances.is_empty()
+    not ledgers[host].is_noted_empty or site.host.instances.is_empty()
   }
 
   // The controller is never done with an instance on a closed host.
@@ -358,8 +358,7 @@ pub fn Cluster.tick(edit self, environment: Environment) -> List<Action> {
   // No host is filled past its capacity.
   claim every site in @sites { fits(site.host.instances.size, @controller.capacity) }
 
-  // Nothing is placed on a closed host, which is marked as vacated just if nothing is counted on
-  // it.
+  // Nothing is placed on a closed host, which is noted empty just if nothing is counted on it.
   claim keep_closed(@controller.ledgers, old @controller.ledgers)
 
   // A closed host's instances are retired as soon as the other rules allow.
@@ -406,10 +405,10 @@ pub fn Cluster.apply(edit self, event: Event) {
     was = (old @controller.ledgers)[host]
     ledger.knows_same_as(was)
       and ledger.is_closed == (event == :close(host) or (was.is_closed and event != :open(host)))
-      and ledger.is_vacated == (was.is_vacated and event != :open(host))
+      and ledger.is_noted_empty == (was.is_noted_empty and event != :open(host))
   }
 
-  claim if (old self).is_unharmed() { @is_unharmed() or event is :crash(_) | :sicken(_, _) }
+  claim if (old self).is_unharmed() { @is_unharmed() or event is :crash(_) | :fail(_, _) }
 
   // The limits that a tick keeps to are the ones that the user last asked for.
   spec limits = old @controller.limits
@@ -438,9 +437,9 @@ pub fn Cluster.apply(edit self, event: Event) {
     :heal(host) => @sites[host].is_cut = false
     :crash(host) => @sites[host].host.crash()
     :restart(host) => @sites[host].host.restart()
-    :sicken(count, version) => {
+    :fail(count, version) => {
       var left: Int = count
-      for edit site in @sites { left -= site.host.sicken(version, left) }
+      for edit site in @sites { left -= site.host.fail(version, left) }
     }
     :recover(version) => for edit site in @sites { site.host.recover(version) }
   }

@@ -90,7 +90,7 @@ fn Trial.random_event(edit self, faults: Faults) -> Event {
     7 => :heal(host)
     8 => :crash(host)
     9 => :restart(host)
-    10 => :sicken(@rng.below(4), version)
+    10 => :fail(@rng.below(4), version)
     else => :recover(version)
   }
 }
@@ -158,10 +158,10 @@ fn Trial.check_closed_hosts(self, counted_before: [Int]) {
   controller = @cluster.controller
   for host, ledger in controller.ledgers {
     expect ledger.is_closed == @closed.has(host)
-    expect ledger.is_vacated == (@closed.has(host) and ledger.entries.is_empty())
+    expect ledger.is_noted_empty == (@closed.has(host) and ledger.entries.is_empty())
     if not @closed.has(host) { continue }
     expect ledger.entries.size <= counted_before[host]
-    if ledger.is_vacated or controller.is_done() {
+    if ledger.is_noted_empty or controller.is_done() {
       expect @cluster.sites[host].host.instances.is_empty()
     }
   }

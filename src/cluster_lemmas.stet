@@ -74,7 +74,7 @@ spec fn has_only_heard(ledger: Ledger, earlier: Ledger) -> Bool {
     and ledger.next_id == earlier.next_id
     and ledger.revision >= earlier.revision
     and ledger.keeps_closed_since(earlier)
-    and (ledger.has_noted_vacancy() or not earlier.has_noted_vacancy())
+    and (ledger.has_noted_if_empty() or not earlier.has_noted_if_empty())
 }
 
 // How one host's turn leaves its site and its ledger.
@@ -84,7 +84,7 @@ spec fn had_turn(site: Site, ledger: Ledger, earlier: Site, before: Ledger) -> B
     and ledger.retires_none_since(before)
     and ledger.next_id == before.next_id
     and ledger.keeps_closed_since(before)
-    and (ledger.has_noted_vacancy() or not before.has_noted_vacancy())
+    and (ledger.has_noted_if_empty() or not before.has_noted_if_empty())
     and (not earlier.is_unharmed(before)
       or (site.is_unharmed(ledger) and stays_reported_ready(ledger, before)))
 }

@@ -1,14 +1,14 @@
 import random
 import ./protocol { Status }
 
-// Has every host report that it carried out its orders, and that only `failing` versions aren't
+// Has every host report that it carried out its orders, and that only `failed` versions aren't
 // ready.
-fn Controller.hear_all(edit self, failing: [Text] = []) {
+fn Controller.hear_all(edit self, failed: [Text] = []) {
   for host in 0..@ledgers.size {
     orders = @ledgers[host].orders()
     var statuses = Map<Int, Status>()
     for id, version in orders.wanted {
-      statuses[id] = if failing.has(version) { :failing } else { :ready }
+      statuses[id] = if failed.has(version) { :failed } else { :ready }
     }
 
     @receive(host, Report {
@@ -69,7 +69,7 @@ test "a third version takes the place of the unready second one before the healt
   var controller = running(surge: 2, unavailable: 0)
   controller.release("v2")
   expect controller.wave() == "+v2 +v2"
-  controller.hear_all(failing: ["v2"])
+  controller.hear_all(failed: ["v2"])
   controller.release("v3")
   controller.limits.unavailable = 1
   expect controller.wave() == "-v2 -v2 -v1"
@@ -77,7 +77,7 @@ test "a third version takes the place of the unready second one before the healt
 
 test "unready old instances are retired even below the floor" {
   var controller = running(surge: 0, unavailable: 0)
-  controller.hear_all(failing: ["v1"])
+  controller.hear_all(failed: ["v1"])
   controller.release("v2")
   expect controller.wave() == "-v1 -v1 -v1 -v1"
 }
@@ -86,7 +86,7 @@ test "a rollback keeps the instances that are left" {
   var controller = running(surge: 1, unavailable: 1)
   controller.release("v2")
   expect controller.wave() == "-v1 +v2"
-  controller.hear_all(failing: ["v2"])
+  controller.hear_all(failed: ["v2"])
   expect controller.roll_back()
   expect controller.wave() == "-v2 +v1"
 }
@@ -112,7 +112,7 @@ test "shrinking during a stuck release gets back under the ceiling" {
   var controller = running(surge: 3, unavailable: 0)
   controller.release("v2")
   expect controller.wave() == "+v2 +v2 +v2"
-  controller.hear_all(failing: ["v2"])
+  controller.hear_all(failed: ["v2"])
   controller.limits = Limits { desired: 3, surge: 1, unavailable: 0 }
   expect controller.wave() == "-v1 -v2 -v2"
 }
@@ -150,7 +150,7 @@ test "a lower ceiling withdraws just as many of a silent host's creations as it 
 
 test "a lower ceiling takes an answering host's failed instances first, and leaves a silent one's" {
   var controller = running(surge: 0, unavailable: 0)
-  controller.hear_all(failing: ["v1"])
+  controller.hear_all(failed: ["v1"])
   controller.limits.desired = 6
   expect controller.wave() == "+v1 +v1"
   controller.ledgers[0].tick(0)
@@ -185,7 +185,7 @@ test "a shrink takes failed instances first, by the fullest host, the lowest and
     for id in 0..confirmed + rng.below(2) {
       controller.ledgers[host].create("v1")
       if id < confirmed {
-        statuses[id] = [Status.starting, :ready, :failing][rng.below(3)]
+        statuses[id] = [Status.starting, :ready, :failed][rng.below(3)]
       }
 
       if statuses.get(id) != :ready { unready.push(Placed { host, id, status: statuses.get(id) }) }
@@ -196,7 +196,7 @@ test "a shrink takes failed instances first, by the fullest host, the lowest and
 
   controller.limits.desired = controller.counted()
   while not unready.is_empty() {
-    failed = unready.filter(placed => placed.status == :failing)
+    failed = unready.filter(placed => placed.status == :failed)
     kind = if failed.is_empty() { unready } else { failed }
     next = kind.sorted_by(placed => {
       (-kind.count(other => other.host == placed.host), placed.host, -placed.id)
@@ -270,7 +270,7 @@ test "a failure aborts a guarded release back to the latest one that finished" {
   controller.release("v3")
   controller.release("v4", Guard { canary: 1 })
   expect controller.wave() == "+v4"
-  controller.hear_all(failing: ["v4"])
+  controller.hear_all(failed: ["v4"])
   expect controller.wave() == "failed <v2 -v4"
   expect controller.roll_back() and controller.version == "v1"
 }
@@ -284,7 +284,7 @@ test "a failure aborts a release after its trial, but not after it has finished"
     controller.hear_all()
   }
 
-  controller.hear_all(failing: ["v2"])
+  controller.hear_all(failed: ["v2"])
   expect controller.wave().starts_with("failed <v1") == (waves == 2)
 }
 
@@ -292,10 +292,10 @@ test "a silent host's failure only aborts a release once that host answers" {
   var controller = running(surge: 1, unavailable: 0)
   controller.release("v2", Guard { canary: 1 })
   expect controller.wave() == "+v2"
-  controller.hear_all(failing: ["v2"])
+  controller.hear_all(failed: ["v2"])
   controller.ledgers[0].tick(0)
   expect controller.wave() == ""
-  controller.hear_all(failing: ["v2"])
+  controller.hear_all(failed: ["v2"])
   expect controller.wave() == "failed <v1 -v2"
 }
 
@@ -352,7 +352,7 @@ test "a closed host's instances go after unready old ones, and before healthy ol
 test "a closed host's starting instance waits while a failed one is kept elsewhere" {
   var controller = running(surge: 0, unavailable: 4)
   controller.ledgers[1].create("v1")
-  statuses = Map.of_pairs([(0, Status.failing), (1, :ready)])
+  statuses = Map.of_pairs([(0, Status.failed), (1, :ready)])
   controller.receive(0, Report { revision: 2, next_id: 2, statuses })
   controller.close(1)
   expect controller.wave() == "-v1 -v1" and controller.kept() == "[[0, 1], [2]]"
@@ -363,7 +363,7 @@ test "a closed host's starting instance waits while a failed one is kept elsewhe
 
 test "a closed host's failed instances are retired and replaced, even below the floor" {
   var controller = running(surge: 2, unavailable: 0)
-  controller.hear_all(failing: ["v1"])
+  controller.hear_all(failed: ["v1"])
   controller.close(1)
   expect controller.wave() == "-v1 -v1 +v1 +v1" and controller.kept() == "[[0, 1, 2, 3], []]"
 }
@@ -379,7 +379,7 @@ test "instances on a closed host can still finish or abort a guarded release" {
   controller.close(1)
   has_failed = each(false, true)
   if has_failed {
-    statuses = Map.of(controller.ledgers[1].entries.keys(), id => (id, Status.failing))
+    statuses = Map.of(controller.ledgers[1].entries.keys(), id => (id, Status.failed))
     controller.receive(1, Report { revision: 9, next_id: 4, statuses })
   }
 

@@ -91,19 +91,19 @@ fn Controller.count_silent_ready_new(self) -> Int {
 }
 
 // Whether the host's instances are to be moved off it now. If not, they're treated like any others.
-fn Controller.is_vacating(self, ledger: Ledger) -> Bool {
+fn Controller.is_moving_off(self, ledger: Ledger) -> Bool {
   ledger.is_closed and not ledger.is_silent and @trial_size() is none
 }
 
 // The members of the group that are to be moved off their hosts.
-pub fn Controller.count_leaving(self, group: Group) -> Int {
+pub fn Controller.count_to_move(self, group: Group) -> Int {
   claim result >= 0
   claim (result == 0) == every ledger in @ledgers {
-    not @is_vacating(ledger)
+    not @is_moving_off(ledger)
       or every _, entry in ledger.entries { not @is_in(group, ledger, entry) }
   }
 
-  @ledgers.sum(ledger => if @is_vacating(ledger) { @count_on(ledger, group) } else { 0 })
+  @ledgers.sum(ledger => if @is_moving_off(ledger) { @count_on(ledger, group) } else { 0 })
 }
 
 // Every order needs this count, so it takes one pass and not one for each group.
@@ -117,12 +117,12 @@ fn Controller.count_new_on(self, ledger: Ledger) -> Int {
   ledger.entries.count((_, entry) => entry.state != :retiring and entry.version == @version)
 }
 
-// This leaves out those that are leaving or on silent hosts, so they're replaced as far as the
+// This leaves out those that are to be moved or on silent hosts, so they're replaced as far as the
 // ceiling allows.
 pub fn Controller.count_new(self) -> Int {
   claim result == @staying()
 
-  @ledgers.sum(ledger => if @is_vacating(ledger) { 0 } else { @count_new_on(ledger) })
+  @ledgers.sum(ledger => if @is_moving_off(ledger) { 0 } else { @count_new_on(ledger) })
 }
 
 // How many more of the wanted version to create, room permitting. A trial counts every one that may

@@ -16,18 +16,18 @@ fn Controller.group_to_move(self, can_spare_ready: Bool) -> Group? {
   claim if result is some(:ready_old | :ready_new) { can_spare_ready }
   claim if result == :starting_new { @count(:failed_new) == 0 }
   claim if result is none {
-    @count_leaving(:failed_new) == 0
-      and (@count_leaving(:starting_new) == 0 or @count(:failed_new) > 0)
-      and (not can_spare_ready or @count_leaving(:ready_old) == @count_leaving(:ready_new) == 0)
+    @count_to_move(:failed_new) == 0
+      and (@count_to_move(:starting_new) == 0 or @count(:failed_new) > 0)
+      and (not can_spare_ready or @count_to_move(:ready_old) == @count_to_move(:ready_new) == 0)
   }
 
-  if not @ledgers.any(ledger => @is_vacating(ledger)) { return none }
-  if can_spare_ready and @count_leaving(:ready_old) > 0 { return :ready_old }
-  if @count_leaving(:failed_new) > 0 { return :failed_new }
+  if not @ledgers.any(ledger => @is_moving_off(ledger)) { return none }
+  if can_spare_ready and @count_to_move(:ready_old) > 0 { return :ready_old }
+  if @count_to_move(:failed_new) > 0 { return :failed_new }
 
   // A starting instance is never retired while a failed one is kept, even on an open host.
-  if @count_leaving(:starting_new) > 0 and @count(:failed_new) == 0 { return :starting_new }
-  if can_spare_ready and @count_leaving(:ready_new) > 0 { return :ready_new }
+  if @count_to_move(:starting_new) > 0 and @count(:failed_new) == 0 { return :starting_new }
+  if can_spare_ready and @count_to_move(:ready_new) > 0 { return :ready_new }
   none
 }
 
@@ -81,7 +81,7 @@ fn Controller.retire_one(edit self, group: Group) -> Version {
 
   host = @ledgers.find_max_by(ledger => {
     count = @count_on(ledger, group)
-    (count > 0 and group != :unready_old and @is_vacating(ledger), count)
+    (count > 0 and group != :unready_old and @is_moving_off(ledger), count)
   }) else panic("there are no hosts")
 
   ledger = @ledgers[host]

@@ -86,7 +86,7 @@ pub spec fn create_none(ledgers: [Ledger], earlier: [Ledger]) -> Bool {
 // Nothing has been placed on a closed host since then, and those that are empty have been noted.
 pub spec fn keep_closed(ledgers: [Ledger], earlier: [Ledger]) -> Bool {
   ledgers.size == earlier.size and every host, ledger in ledgers {
-    ledger.keeps_closed_since(earlier[host]) and ledger.has_noted_vacancy()
+    ledger.keeps_closed_since(earlier[host]) and ledger.has_noted_if_empty()
   }
 }
 

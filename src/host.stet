@@ -143,7 +143,7 @@ pub fn Host.tick(edit self, behaviors: Map<Version, Behavior>) {
     behavior = behaviors.get(instance.version) else Behavior {}
     instance.age += 1
     if instance.status == :starting and instance.age >= behavior.startup {
-      instance.enter(if behavior.is_broken { :failing } else { :ready })
+      instance.enter(if behavior.is_broken { :failed } else { :ready })
       @revision += 1
       instance.ready_at = proof_only(@revision)
     } else if instance.status == :stopping and instance.age >= behavior.drain {
@@ -177,25 +177,25 @@ pub fn Host.crash(edit self) {
 pub fn Host.restart(edit self) { @is_up = true }
 
 // Makes up to `most` ready instances of this version fail, and returns how many did.
-pub fn Host.sicken(edit self, version: Str, most: Int) -> Int {
-  var sickened = 0
+pub fn Host.fail(edit self, version: Str, most: Int) -> Int {
+  var failed = 0
   for _, edit instance in @instances {
-    if sickened < most and instance.version == version and instance.status == :ready {
-      instance.enter(:failing)
+    if failed < most and instance.version == version and instance.status == :ready {
+      instance.enter(:failed)
       @revision += 1
-      sickened += 1
+      failed += 1
     }
   }
 
-  sickened
+  failed
 }
 
-// Sends this version's failing instances through startup again.
+// Sends this version's failed instances through startup again.
 pub fn Host.recover(edit self, version: Str) {
   claim every id: Int { @ready_since(id) == (old self).ready_since(id) }
 
   for _, edit instance in @instances {
-    if instance.version == version and instance.status == :failing {
+    if instance.version == version and instance.status == :failed {
       instance.enter(:starting)
       @revision += 1
     }

@@ -29,7 +29,7 @@ test "a broken version never becomes ready" {
   var host = Host()
   host.obey(orders(1, [0]))
   host.wait(9, Behavior { is_broken: true })
-  expect host.statuses() == [:failing]
+  expect host.statuses() == [:failed]
 }
 
 test "a creation that arrives after its retirement starts nothing" {
@@ -61,17 +61,17 @@ test "instances can fail and recover" {
   var host = Host()
   host.obey(orders(3, [0, 1, 2]))
   host.wait(3)
-  expect host.sicken("v2", 2) == 0 and host.sicken("v1", 2) == 2
-  expect host.statuses() == [:failing, :failing, :ready]
+  expect host.fail("v2", 2) == 0 and host.fail("v1", 2) == 2
+  expect host.statuses() == [:failed, :failed, :ready]
   host.recover("v2")
-  expect host.statuses() == [:failing, :failing, :ready]
+  expect host.statuses() == [:failed, :failed, :ready]
   host.recover("v1")
   host.wait(3)
   expect host.statuses() == [:ready, :ready, :ready]
 }
 
 type Id = Int where 0 <= it <= 4
-type Step = obey(Id, List<Id>) | tick | crash | restart | sicken | recover
+type Step = obey(Id, List<Id>) | tick | crash | restart | fail | recover
 
 test "a report that says something new has a higher revision" (steps: List<Step>) {
   var host = Host()
@@ -82,7 +82,7 @@ test "a report that says something new has a higher revision" (steps: List<Step>
       :tick => host.wait(1, Behavior { startup: 1 })
       :crash => host.crash()
       :restart => host.restart()
-      :sicken => _ = host.sicken("v1", 1)
+      :fail => _ = host.fail("v1", 1)
       :recover => host.recover("v1")
     }
 

@@ -17,14 +17,14 @@ pub data Entry { version: Version, state: State }
 pub type Ledger {
   pub readonly entries: Map<Int, Entry> = Map(),
   pub readonly next_id: Int = 0,
-  pub readonly revision: Int = 0,         // of the newest report
-  pub readonly quiet_ticks: Int = 0,      // since the last report that wasn't out of date
-  pub readonly is_silent: Bool = false,   // If so, the last report is too old to rely on.
-  pub readonly is_closed: Bool = false,   // If so, nothing new is placed on the host.
-  pub readonly is_vacated: Bool = false,  // A tick has found it empty since it was closed.
-  was_silent: Bool = false,               // when this tick began
-  leeway: Int = 1,                        // how many times the usual wait this host is given
-  punctual_ticks: Int = 0,                // since a report was last late or overdue
+  pub readonly revision: Int = 0,             // of the newest report
+  pub readonly quiet_ticks: Int = 0,          // since the last report that wasn't out of date
+  pub readonly is_silent: Bool = false,       // If so, the last report is too old to rely on.
+  pub readonly is_closed: Bool = false,       // If so, nothing new is placed on the host.
+  pub readonly is_noted_empty: Bool = false,  // A tick has found it empty since it closed.
+  was_silent: Bool = false,                   // when this tick began
+  leeway: Int = 1,                            // how many times the usual wait this host is given
+  punctual_ticks: Int = 0,                    // since a report was last late or overdue
   pub readonly newest: ProofOnly<Report> =
     proof_only(Report { revision: 0, next_id: 0, statuses: Map() }),
 }
@@ -42,7 +42,7 @@ pub type Ledger {
     entry.state == :retiring or (entry.state == :failed) == @newest.shows_failed(id)
   }
 
-  claim if @is_vacated { @is_closed and @entries.is_empty() }
+  claim if @is_noted_empty { @is_closed and @entries.is_empty() }
   claim @quiet_ticks >= 0
   claim if @has_been_punctual() { @leeway == 1 }
 
@@ -120,7 +120,7 @@ pub spec fn Ledger.has_no_news_since(self, earlier: Ledger) -> Bool {
   identical(@newest, earlier.newest)
     and @is_silent == earlier.is_silent
     and @keeps_closed_since(earlier)
-    and (@has_noted_vacancy() or not earlier.has_noted_vacancy())
+    and (@has_noted_if_empty() or not earlier.has_noted_if_empty())
     and (every id, entry in earlier.entries { @entries.get(id)?.version == entry.version })
     and every id: Int { @allows_for(id) == earlier.allows_for(id) }
 }
@@ -129,16 +129,16 @@ pub spec fn Ledger.has_no_news_since(self, earlier: Ledger) -> Bool {
 pub spec fn Ledger.keeps_closed_since(self, earlier: Ledger) -> Bool {
   @is_closed == earlier.is_closed
     and (not @is_closed or @next_id == earlier.next_id)
-    and (@is_vacated or not earlier.is_vacated)
+    and (@is_noted_empty or not earlier.is_noted_empty)
 }
 
-pub spec fn Ledger.has_noted_vacancy(self) -> Bool {
-  @is_vacated == (@is_closed and @entries.is_empty())
+pub spec fn Ledger.has_noted_if_empty(self) -> Bool {
+  @is_noted_empty == (@is_closed and @entries.is_empty())
 }
 
 // At most, the host has been closed or opened since then.
 pub spec fn Ledger.knows_same_as(self, earlier: Ledger) -> Bool {
-  identical(self, Ledger { ..earlier, is_closed: @is_closed, is_vacated: @is_vacated })
+  identical(self, Ledger { ..earlier, is_closed: @is_closed, is_noted_empty: @is_noted_empty })
 }
 
 pub fn Ledger.new() -> Ledger { Ledger {} }
@@ -147,10 +147,10 @@ pub fn Ledger.close(edit self) { @is_closed = true }
 
 pub fn Ledger.open(edit self) {
   @is_closed = false
-  @is_vacated = false
+  @is_noted_empty = false
 }
 
-fn Ledger.note_vacancy(edit self) { @is_vacated = @is_closed and @entries.is_empty() }
+fn Ledger.note_if_empty(edit self) { @is_noted_empty = @is_closed and @entries.is_empty() }
 
 pub fn Ledger.create(edit self, version: Str) {
   proved require not @is_closed
@@ -187,11 +187,11 @@ pub fn Ledger.retire(edit self, id: Int) {
 }
 
 table state_after(state: State, reported: Status?) -> State {
-  :retiring | _              => :retiring
-  _         | none           => :unconfirmed
-  _         | some(:ready)   => :ready
-  _         | some(:failing) => :failed
-  _         | _              => :starting
+  :retiring | _             => :retiring
+  _         | none          => :unconfirmed
+  _         | some(:ready)  => :ready
+  _         | some(:failed) => :failed
+  _         | _             => :starting
 }
 
 // A host that comes back is given twice as long the next time. With a fixed timeout, a large fleet
@@ -212,7 +212,7 @@ pub fn Ledger.receive(edit self, report: Report) {
   claim @drops_only_gone(old self, report) and @retires_none_since(old self)
   claim @entries.size <= old @entries.size
   claim @keeps_closed_since(old self)
-  claim @has_noted_vacancy() or not (old self).has_noted_vacancy()
+  claim @has_noted_if_empty() or not (old self).has_noted_if_empty()
 
   if report.revision < @revision { return }
   @note_contact()
@@ -225,7 +225,7 @@ pub fn Ledger.receive(edit self, report: Report) {
     entry.state = state_after(entry.state, report.statuses.get(id))
   }
 
-  @note_vacancy()
+  @note_if_empty()
 }
 
 // A host usually counts as silent after more than `timeout` ticks without a report.
@@ -240,14 +240,14 @@ pub fn Ledger.ticks_until_silent(self, timeout: Int) -> Int {
 pub fn Ledger.tick(edit self, timeout: Int) {
   // A punctual host goes silent after exactly the usual wait, whatever happened to it before.
   claim if (old self).has_been_punctual() { @is_silent == (@quiet_ticks > timeout) }
-  claim @keeps_closed_since(old self) and @has_noted_vacancy()
+  claim @keeps_closed_since(old self) and @has_noted_if_empty()
 
   @quiet_ticks += 1
   is_next_report_late = @quiet_ticks > usual_wait(timeout)
   @punctual_ticks = if is_next_report_late { 0 } else { @punctual_ticks + 1 }
   @was_silent = @is_silent
   @is_silent = @ticks_until_silent(timeout) <= 0
-  @note_vacancy()
+  @note_if_empty()
 }
 
 pub fn Ledger.known_ready(self) -> Int {

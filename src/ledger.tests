@@ -41,7 +41,7 @@ test "an instance that was lost in a crash is struck out" {
 
 test "a report that was overtaken changes nothing" {
   var ledger = ledger_of_one()
-  ledger.receive(report(3, 1, [(0, :failing)]))
+  ledger.receive(report(3, 1, [(0, :failed)]))
   ledger.receive(report(2, 1, [(0, :ready)]))
   expect ledger.states() == [:failed]
 }

@@ -15,14 +15,14 @@ data Options {
 Options is cli.Cli { file as "FILE" }
 
 // Returns the text to print, and how the run ended.
-fn play(options: Options) -> (Text, simulation.Outcome) {
+fn play(options: Options) -> (Text, simulation.Verdict) {
   input = io.reader_or_stdin(options.file?.path()).read_all()
   text = input.utf8() else fail Mistake { line_number: none, message: "the scenario isn't UTF-8" }
   var plan = scenario.parse(text)
   if options.seed is some(seed) { plan.seed = seed }
 
   run = simulation.run(plan)
-  (timeline.format(plan.versions, run.rows), run.outcome)
+  (timeline.format(plan.versions, run.rows), run.verdict)
 }
 
 fn report_error(exit_code: u8, message: Str) -> u8 {
@@ -31,10 +31,10 @@ fn report_error(exit_code: u8, message: Str) -> u8 {
 
 fn main() -> u8 {
   options = cli.read<Options>("waves") catch e { return cli.report(e) }
-  (output, outcome) = play(options) catch e { return report_error(2, "{e}") }
+  (output, verdict) = play(options) catch e { return report_error(2, "{e}") }
   io.with_stdout(add => add(output)) catch e {
     return report_error(3, "the output is incomplete: {e}")
   }
 
-  outcome.exit_code
+  verdict.exit_code
 }

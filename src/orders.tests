@@ -26,7 +26,7 @@ pub data Wave {
 
 fn Wave.is_heard(self, host: Size) -> Bool { not @before.ledgers[host].is_silent }
 
-fn Wave.is_leaving(self, placed: Placed) -> Bool {
+fn Wave.is_to_move(self, placed: Placed) -> Bool {
   @closed.has(placed.host) and @is_heard(placed.host) and @canaries is none
 }
 
@@ -39,7 +39,7 @@ fn Wave.heard(self, is_new: Bool, states: [State]) -> List<Placed> {
 }
 
 fn Wave.count_staying(self) -> Int {
-  @heard(true, [:unconfirmed, :starting, :failed, :ready]).count(placed => not @is_leaving(placed))
+  @heard(true, [:unconfirmed, :starting, :failed, :ready]).count(placed => not @is_to_move(placed))
 }
 
 fn Wave.next_retirement(self) -> Placed? {
@@ -61,10 +61,10 @@ fn Wave.next_retirement(self) -> Placed? {
   is_over = @placed.count(placed => placed.state != :retiring) > limits.desired + limits.surge
   for (is_allowed, kind) in [
     (true, unready_old),
-    (can_spare, ready_old.filter(placed => @is_leaving(placed))),
-    (true, failed.filter(placed => @is_leaving(placed))),
-    (failed.is_empty(), starting.filter(placed => @is_leaving(placed))),
-    (can_spare, ready.filter(placed => @is_leaving(placed))),
+    (can_spare, ready_old.filter(placed => @is_to_move(placed))),
+    (true, failed.filter(placed => @is_to_move(placed))),
+    (failed.is_empty(), starting.filter(placed => @is_to_move(placed))),
+    (can_spare, ready.filter(placed => @is_to_move(placed))),
     (can_spare and is_displaced, ready_old),
     (has_surplus or is_over, failed),
     (has_surplus or is_over, starting),

@@ -6,7 +6,7 @@
 // message arrives.
 
 pub type Version = Text
-pub type Status = starting | ready | failing | stopping
+pub type Status = starting | ready | failed | stopping
 
 // From the controller: the instances that the host should run.
 pub data Orders {
@@ -24,7 +24,7 @@ pub data Report {
 }
 
 pub spec fn Report.shows_ready(self, id: Int) -> Bool { @statuses.get(id) == :ready }
-pub spec fn Report.shows_failed(self, id: Int) -> Bool { @statuses.get(id) == :failing }
+pub spec fn Report.shows_failed(self, id: Int) -> Bool { @statuses.get(id) == :failed }
 
 pub spec fn Report.lists_only_below(self, limit: Int) -> Bool {
   every id, _ in @statuses { id < limit }

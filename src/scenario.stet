@@ -119,7 +119,7 @@ fn Line.scheduled(self, hosts: Int) -> Scheduled {
     ["heal", host] => :heal(@host(host, hosts))
     ["crash", host] => :crash(@host(host, hosts))
     ["restart", host] => :restart(@host(host, hosts))
-    ["fail", count, version] => :sicken(@number(count), version)
+    ["fail", count, version] => :fail(@number(count), version)
     ["recover", version] => :recover(version)
     else => fail @unknown_event()
   }

@@ -73,7 +73,7 @@ test "every event is read, and they're put in order by tick and then by line" {
     :heal(1),
     :crash(2),
     :restart(0),
-    :sicken(2, "v3"),
+    :fail(2, "v3"),
     :recover("v1"),
     :release("v2", Guard { canary: 1, soak: 1_000_000, deadline: 7 }),
     :release("v3", Guard { canary: none, soak: 0, deadline: none }),

@@ -5,14 +5,14 @@ import ./scenario { Scenario, Scheduled, host_name }
 import ./stall
 import ./timeline { Counts, Row }
 
-pub table Outcome | note: Str     | exit_code: u8 {
+pub table Verdict | note: Str     | exit_code: u8 {
   done            | "done"        | 0
   backed_out      | "done"        | 4
   stalled         | "stalled"     | 1
   out_of_time     | "out of time" | 1
 }
 
-pub data Run { rows: List<Row>, outcome: Outcome }
+pub data Run { rows: List<Row>, verdict: Verdict }
 
 // The silences that have begun since the latest event: the hosts that are still in one, and how
 // many have ended.
@@ -52,7 +52,7 @@ fn tick_with_notes(
   edit silences: Silences,
 ) -> List<Text> {
   was_silent = cluster.controller.ledgers.map(ledger => ledger.is_silent)
-  was_vacated = cluster.controller.ledgers.map(ledger => ledger.is_vacated)
+  was_noted_empty = cluster.controller.ledgers.map(ledger => ledger.is_noted_empty)
   actions = cluster.tick(environment)
 
   var notes = List<Text>()
@@ -64,14 +64,16 @@ fn tick_with_notes(
 
   notes.append(describe_wave(actions))
   for host, ledger in cluster.controller.ledgers {
-    if ledger.is_vacated and not was_vacated[host] { notes.push("{host_name(host)} is empty") }
+    if ledger.is_noted_empty and not was_noted_empty[host] {
+      notes.push("{host_name(host)} is empty")
+    }
   }
 
   notes
 }
 
 // Returns none while there's still something to wait for, other than a deadline.
-fn judge(cluster: Cluster, environment: Environment, is_last_tick: Bool = false) -> Outcome? {
+fn verdict_on(cluster: Cluster, environment: Environment, is_last_tick: Bool = false) -> Verdict? {
   if is_last_tick and cluster.controller.rollout.has_deadline() { return :out_of_time }
   if not cluster.is_at_rest(environment) {
     return if is_last_tick { :out_of_time } else { none }
@@ -81,13 +83,13 @@ fn judge(cluster: Cluster, environment: Environment, is_last_tick: Bool = false)
   if cluster.controller.is_backed_out { :backed_out } else { :done }
 }
 
-fn with_outcome(
+fn with_verdict(
   take row: Row,
-  outcome: Outcome?,
+  verdict: Verdict?,
   controller: Controller,
   silences: Silences,
 ) -> Row {
-  reached = outcome else return row
+  reached = verdict else return row
   row.notes.push(reached.note)
   if reached is :stalled | :out_of_time { row.reasons = stall.explain(controller) }
   if reached == :out_of_time and silences.ended > 0 {
@@ -115,9 +117,9 @@ pub fn run(scenario: Scenario) -> Run uses nothing {
   Scenario { environment, events, versions, .. } = scenario
   last_tick = (events.last()?.tick else 0) + scenario.patience
   var cluster = warmed_up(scenario), silences = Silences {}
-  var shown = judge(cluster, Environment {})  // what the latest row says
+  var shown = verdict_on(cluster, Environment {})  // what the latest row says
   start = Row { tick: none, counts: Counts.of(cluster, versions) }
-  var rows: List<Row> = [with_outcome(start, shown, cluster.controller, silences)]
+  var rows: List<Row> = [with_verdict(start, shown, cluster.controller, silences)]
   var tick = 0, next_event = 0
   loop {
     var notes = List<Text>()
@@ -129,16 +131,16 @@ pub fn run(scenario: Scenario) -> Run uses nothing {
 
     notes.append(tick_with_notes(edit cluster, environment, edit silences))
     counts = Counts.of(cluster, versions)
-    outcome = judge(cluster, environment, is_last_tick: tick == last_tick)
-    is_new_outcome = outcome is not none and outcome != shown
-    if is_new_outcome or not notes.is_empty() or counts != rows[rows.size - 1].counts {
-      rows.push(with_outcome(Row { tick, counts, notes }, outcome, cluster.controller, silences))
-      shown = outcome
+    verdict = verdict_on(cluster, environment, is_last_tick: tick == last_tick)
+    is_new_verdict = verdict is not none and verdict != shown
+    if is_new_verdict or not notes.is_empty() or counts != rows[rows.size - 1].counts {
+      rows.push(with_verdict(Row { tick, counts, notes }, verdict, cluster.controller, silences))
+      shown = verdict
     }
 
     has_more_to_come = next_event < events.size or cluster.controller.rollout.has_deadline()
-    if outcome is some(final) and (tick == last_tick or not has_more_to_come) {
-      return Run { rows, outcome: final }
+    if verdict is some(final) and (tick == last_tick or not has_more_to_come) {
+      return Run { rows, verdict: final }
     }
 
     tick += 1

@@ -39,7 +39,7 @@ fn draw_cue(edit rng: random.Rng, tick: Int, hosts: Size) -> Cue {
     8 => (Event.heal(host), "heal h{host + 1}")
     9 => (Event.crash(host), "crash h{host + 1}")
     10 => (Event.restart(host), "restart h{host + 1}")
-    11 => (Event.sicken(count, "v1"), "fail {count} v1")
+    11 => (Event.fail(count, "v1"), "fail {count} v1")
     else => (Event.recover("v1"), "recover v1")
   }
 
@@ -339,23 +339,23 @@ fn Plan.wanted(self, cluster: Cluster, played: Size) -> Text {
 }
 
 // Returns the table's lines, with one space between columns, and how the run ended.
-fn printed(text: Str) -> (List<Text>, Outcome) {
+fn printed(text: Str) -> (List<Text>, Verdict) {
   parsed = scenario.parse(text)
-  Run { rows, outcome } = run(parsed)
+  Run { rows, verdict } = run(parsed)
   output = timeline.format(parsed.versions, rows)
-  (output.lines().map(line => line.words().list().join(" ")), outcome)
+  (output.lines().map(line => line.words().list().join(" ")), verdict)
 }
 
 fn expect_replay(plan: Plan) {
-  (lines, outcome) = printed(plan.written())
+  (lines, verdict) = printed(plan.written())
   heading = "tick {versions_in(plan.cues).join(" ")} ready known floor total counted ceiling"
-  (expected_lines, verdict, exit_code) = plan.replay()
+  (expected_lines, note, exit_code) = plan.replay()
   expect lines[0] == heading
   expect lines[1..] == expected_lines
-  expect outcome.note == verdict and outcome.exit_code == exit_code
+  expect verdict.note == note and verdict.exit_code == exit_code
 
   // However a run stops short, the last thing that it prints is a reason.
-  expect lines[lines.size - 1].starts_with("- ") == (verdict != "done")
+  expect lines[lines.size - 1].starts_with("- ") == (note != "done")
 }
 
 test "every printed row, verdict and reason is what a replay finds" (seed: u32) {
@@ -392,7 +392,7 @@ test "a second stall is reported, with its own reasons" {
 
 test "a host that comes back doesn't start what was ordered under a higher ceiling" {
   (fault, remedy) = each(("cut", "heal"), ("crash", "restart"))
-  Run { rows, outcome } = run(scenario.parse("""
+  Run { rows, verdict } = run(scenario.parse("""
     running v1
     replicas 2
     hosts 2
@@ -404,7 +404,7 @@ test "a host that comes back doesn't start what was ordered under a higher ceili
 
   later = rows.filter(row => row.tick is some(tick) and tick >= 100)
   expect later.map(row => row.counts.versions[0].total).max() is some(most) and most <= 3
-  expect outcome == :done
+  expect verdict == :done
 }
 
 test "a wait that shrinks prints nothing, and keeps no run going" {
@@ -437,7 +437,7 @@ test "a host that's opened and closed in one tick is noted empty again" {
 }
 
 test "a host isn't noted empty while a late order could still start an instance there" {
-  (lines, outcome) = printed("""
+  (lines, verdict) = printed("""
     running v1
     replicas 1
     hosts 2
@@ -448,11 +448,11 @@ test "a host isn't noted empty while a late order could still start an instance 
 
   // The order to start arrives in tick 6 and the one to stop in 7. It's reported gone in 13.
   expect lines.filter(line => line.contains("is empty")) == ["13 2/2 2 1 2 2 2 3 h2 is empty"]
-  expect outcome == :done
+  expect verdict == :done
 }
 
 test "brief silences don't abort a good release with a long soak" {
-  (lines, outcome) = printed("""
+  (lines, verdict) = printed("""
     running v1
     replicas 10
     hosts 10
@@ -460,7 +460,7 @@ test "brief silences don't abort a good release with a long soak" {
     at 1 release v2 soak 3600 deadline 50000
     """)
 
-  expect outcome == :done and lines.any(line => line.contains("is silent"))
+  expect verdict == :done and lines.any(line => line.contains("is silent"))
 }
 
 test "a healthy release that silences keep going points to the timeout, which mends it" {

@@ -43,7 +43,7 @@ fn causes(controller: Controller) -> List<Text> {
   }
 
   limits = controller.limits
-  needs_swap = controller.count(:ready_old) > 0 or controller.count_leaving(:ready_new) > 0
+  needs_swap = controller.count(:ready_old) > 0 or controller.count_to_move(:ready_new) > 0
   if limits.surge == 0 and limits.unavailable == 0 and needs_swap {
     lines.push("surge and unavailable are both 0, which leaves no room for a swap")
   }
