@@ -10,11 +10,18 @@ pub fn Controller.host_with_room(self) -> Size? {
   if ledger.is_closed or ledger.is_silent or is_full { none } else { host }
 }
 
-// The next group to retire from closed hosts, in the usual order.
-fn Controller.group_to_move(self, can_spare_ready: Bool) -> Group? {
-  claim result is none | some(:ready_old | :failed_new | :starting_new | :ready_new)
-  claim if result is some(:ready_old | :ready_new) { can_spare_ready }
-  claim if result == :starting_new { @count(:failed_new) == 0 }
+// What a retirement chooses among: a group's members on any host, or just those that are to be
+// moved.
+data Retirement { group: Group, is_move: Bool }
+
+fn anywhere(group: Group) -> Retirement { Retirement { group, is_move: false } }
+fn to_move(group: Group) -> Retirement { Retirement { group, is_move: true } }
+
+// What to retire next from the closed hosts, in the usual order.
+fn Controller.next_move(self, can_spare_ready: Bool) -> Retirement? {
+  claim result?.group is none | some(:ready_old | :failed_new | :starting_new | :ready_new)
+  claim if result?.group is some(:ready_old | :ready_new) { can_spare_ready }
+  claim if result?.group == :starting_new { @count(:failed_new) == 0 }
   claim if result is none {
     @count_to_move(:failed_new) == 0
       and (@count_to_move(:starting_new) == 0 or @count(:failed_new) > 0)
@@ -22,47 +29,57 @@ fn Controller.group_to_move(self, can_spare_ready: Bool) -> Group? {
   }
 
   if not @ledgers.any(ledger => @is_moving_off(ledger)) { return none }
-  if can_spare_ready and @count_to_move(:ready_old) > 0 { return :ready_old }
-  if @count_to_move(:failed_new) > 0 { return :failed_new }
+  if can_spare_ready and @count_to_move(:ready_old) > 0 { return to_move(:ready_old) }
+  if @count_to_move(:failed_new) > 0 { return to_move(:failed_new) }
 
   // A starting instance is never retired while a failed one is kept, even on an open host.
-  if @count_to_move(:starting_new) > 0 and @count(:failed_new) == 0 { return :starting_new }
-  if can_spare_ready and @count_to_move(:ready_new) > 0 { return :ready_new }
+  if @count_to_move(:starting_new) > 0 and @count(:failed_new) == 0 {
+    return to_move(:starting_new)
+  }
+
+  if can_spare_ready and @count_to_move(:ready_new) > 0 { return to_move(:ready_new) }
   none
 }
 
-fn Controller.group_to_shrink(self) -> Group? {
-  claim result != :unknown
+// Unready old instances go first, then those on closed hosts, then healthy old ones, and then any
+// surplus of the wanted version.
+fn Controller.next_retirement(self) -> Retirement? {
+  claim result?.group != :unknown
   claim if result is none { creations_fit(@ledgers, @limits) }
   claim if result is none { @has_moved_all() }
-  claim result == :unready_old or has_no_unready_old(@ledgers, @version)
-  claim if result is some(:starting_new | :stranded_new) { keep_no_failed(@ledgers) }
-  claim if result is some(:ready_old | :ready_new) {
+  claim result?.group == :unready_old or has_no_unready_old(@ledgers, @version)
+  claim if result?.group is some(:starting_new | :stranded_new) { keep_no_failed(@ledgers) }
+  claim if result?.group is some(:ready_old | :ready_new) {
     known_ready_in(@ledgers) > @limits.desired - @limits.unavailable
   }
 
-  if @count(:unready_old) > 0 { return :unready_old }
+  if @count(:unready_old) > 0 { return anywhere(:unready_old) }
 
   can_spare_ready = @known_ready() > @limits.floor()
-  if @group_to_move(can_spare_ready) is some(group) { return group }
-  if can_spare_ready and @count_displaced() > 0 { return :ready_old }
+  if @next_move(can_spare_ready) is some(move) { return move }
+  if can_spare_ready and @count_displaced() > 0 { return anywhere(:ready_old) }
 
-  // The rest is for when the limits were lowered, or a silent host has come back.
+  // There's a surplus when the limits were lowered, or a silent host has come back.
   has_too_many_new = @count_new() > @limits.desired
   stays_over_ceiling = @counted() - @count(:retiring) > @limits.ceiling()
   if has_too_many_new or stays_over_ceiling {
-    if @count(:failed_new) > 0 { return :failed_new }
-    if @count(:starting_new) > 0 { return :starting_new }
+    if @count(:failed_new) > 0 { return anywhere(:failed_new) }
+    if @count(:starting_new) > 0 { return anywhere(:starting_new) }
   }
 
-  if stays_over_ceiling and @count(:stranded_new) > 0 { return :stranded_new }
-  if has_too_many_new and can_spare_ready { return :ready_new }
+  if stays_over_ceiling and @count(:stranded_new) > 0 { return anywhere(:stranded_new) }
+  if has_too_many_new and can_spare_ready { return anywhere(:ready_new) }
   none
 }
 
-// Takes the newest member of the group from the host that has the most of them. Those that are
-// leaving go first, except that all unready old instances rank alike.
-fn Controller.retire_one(edit self, group: Group) -> Version {
+fn Controller.count_choices_on(self, ledger: Ledger, retirement: Retirement) -> Int {
+  if retirement.is_move and not @is_moving_off(ledger) { return 0 }
+  @count_on(ledger, retirement.group)
+}
+
+// Of the instances to choose among, takes the newest on the host that has the most.
+fn Controller.retire_one(edit self, retirement: Retirement) -> Version {
+  spec group = retirement.group
   claim keep_all_of(@ledgers, old @ledgers)
   claim @limits == old @limits and @version == old @version
   claim counted_in(@ledgers) == counted_in(old @ledgers)
@@ -79,13 +96,11 @@ fn Controller.retire_one(edit self, group: Group) -> Version {
     ledger.spares_starting_since((old @ledgers)[host], @version)
   }
 
-  host = @ledgers.find_max_by(ledger => {
-    count = @count_on(ledger, group)
-    (count > 0 and group != :unready_old and @is_moving_off(ledger), count)
-  }) else panic("there are no hosts")
+  host = @ledgers.find_max_by(ledger => @count_choices_on(ledger, retirement))
+    else panic("there are no hosts")
 
   ledger = @ledgers[host]
-  id = ledger.entries.keys().last_where(id => @is_in(group, ledger, ledger.entries[id]))
+  id = ledger.entries.keys().last_where(id => @is_in(retirement.group, ledger, ledger.entries[id]))
     else panic("the group is empty")
   @ledgers[host].retire(id)
   @ledgers[host].entries[id].version
@@ -121,7 +136,7 @@ pub fn Controller.step(edit self) -> Action? {
     version_counted_in(@ledgers, @version) == version_counted_in(old @ledgers, @version)
   }
 
-  if @group_to_shrink() is some(group) { return :retire(@retire_one(group)) }
+  if @next_retirement() is some(retirement) { return :retire(@retire_one(retirement)) }
   if @count_missing() <= 0 or @counted() >= @limits.ceiling() { return none }
 
   host = try @host_with_room()

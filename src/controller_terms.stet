@@ -186,7 +186,7 @@ pub spec fn Controller.has_moved_all(self) -> Bool {
 // This is how a wave leaves the controller. Unlike the other terms, it calls the code's own
 // choices.
 pub spec fn Controller.has_ordered_all(self) -> Bool {
-  @group_to_shrink() is none
+  @next_retirement() is none
     and has_no_unready_old(@ledgers, @version)
     and @has_moved_all()
     and (@staying() <= @limits.desired or known_ready_in(@ledgers) <= @limits.desired)
