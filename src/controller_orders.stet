@@ -116,10 +116,14 @@ pub fn Controller.step(edit self) -> Action? {
   claim counted_in(@ledgers) <= max(counted_in(old @ledgers), @limits.desired + @limits.surge)
   claim if result is none { creations_fit(@ledgers, @limits) }
 
-  // No retirement takes the known ready count below the floor.
+  // No retirement takes the known ready count below the floor, or takes a silent host's instance
+  // that was reported ready.
+  claim keep_floor(@ledgers, old @ledgers, @limits)
+
+  // This spells out that the other orders don't lower the count, which `reconcile` needs to carry
+  // `keep_floor` from one order to the end of a wave.
   claim known_ready_in(@ledgers)
     >= min(known_ready_in(old @ledgers), @limits.desired - @limits.unavailable)
-  claim keep_floor(@ledgers, old @ledgers, @limits)
 
   // Until every unready old instance is retired, no healthy one is, and the controller doesn't
   // wait.
@@ -150,8 +154,6 @@ pub fn Controller.reconcile(edit self) -> List<Action> {
   claim @limits == old @limits and @version == old @version
   claim counted_in(@ledgers) <= max(counted_in(old @ledgers), @limits.desired + @limits.surge)
   claim creations_fit(@ledgers, @limits)
-  claim known_ready_in(@ledgers)
-    >= min(known_ready_in(old @ledgers), @limits.desired - @limits.unavailable)
   claim keep_floor(@ledgers, old @ledgers, @limits)
   claim has_no_unready_old(@ledgers, @version)
   claim retire_failed_first(@ledgers, old @ledgers, @version)
