@@ -116,6 +116,11 @@ fn Cluster.count_ready_old(self, version: Str) -> Int {
   @controller.known_ready() - releases.count_known(@controller.ledgers, version, :ready)
 }
 
+// The reasons that a stall would be given now.
+fn explanation_of(controller: Controller) -> List<Text> {
+  stall.explain(controller, stall.Silences(since: 0), is_out_of_time: false)
+}
+
 // Lets one tick pass, and compares its decisions with the model's. Returns the orders that follow.
 fn Trial.modeled_tick(edit self) -> List<Action> {
   var heard = copy @cluster
@@ -208,7 +213,7 @@ fn Trial.checked_tick(edit self, event: Event?, faults: Faults) {
 
   @gone.extend(before.keys().filter(key => not after.has(key)))
   expect not after.keys().any(key => @gone.has(key))
-  explanation = stall.explain(controller)
+  explanation = explanation_of(controller)
   expect not explanation.is_empty() and explanation == reasons.as_known(controller)
   expect actions.all(action => action is :retire(_) or action == :create(controller.version))
 }
@@ -476,7 +481,7 @@ test "a stall's reasons are true of the real hosts, and mending just those ends 
   // Mending one cause can bring the next to light.
   for _ in 0..8 {
     if trial.cluster.controller.is_done() { break }
-    explanation = stall.explain(trial.cluster.controller)
+    explanation = explanation_of(trial.cluster.controller)
     expect explanation == reasons.in_fact(trial.cluster)
     for event in explanation.flat_map(reason => trial.remedies(reason)) {
       trial.checked_tick(event, :all)

@@ -2,7 +2,7 @@
 import ./cluster { Cluster, Environment, NothingToRollBack }
 import ./controller { Action, Controller }
 import ./scenario { Scenario, Scheduled, host_name }
-import ./stall
+import ./stall { Silences }
 import ./timeline { Counts, Row }
 
 pub table Verdict | note: Str     | exit_code: u8 {
@@ -13,14 +13,6 @@ pub table Verdict | note: Str     | exit_code: u8 {
 }
 
 pub data Run { rows: List<Row>, verdict: Verdict }
-
-// The silences that have begun since the latest event: the hosts that are still in one, and how
-// many have ended.
-type Silences { ongoing: Set<Int> = Set(), ended: Int = 0 }
-
-fn Silences.note_change(edit self, host: Int, is_silent: Bool) {
-  if is_silent { @ongoing.add(host) } else if @ongoing.swap_remove(host) { @ended += 1 }
-}
 
 // Deploys the first version by the usual rules, on a perfect network, before the clock starts.
 fn warmed_up(scenario: Scenario) -> Cluster {
@@ -49,6 +41,7 @@ fn describe_wave(actions: [Action]) -> List<Text> {
 fn tick_with_notes(
   edit cluster: Cluster,
   environment: Environment,
+  tick: Int,
   edit silences: Silences,
 ) -> List<Text> {
   was_silent = cluster.controller.ledgers.map(ledger => ledger.is_silent)
@@ -58,7 +51,7 @@ fn tick_with_notes(
   var notes = List<Text>()
   for host, ledger in cluster.controller.ledgers {
     if ledger.is_silent == was_silent[host] { continue }
-    silences.note_change(host, ledger.is_silent)
+    silences.note_change(tick, host, ledger.is_silent)
     notes.push("{host_name(host)} {if ledger.is_silent { "is silent" } else { "is back" }}")
   }
 
@@ -91,10 +84,8 @@ fn with_verdict(
 ) -> Row {
   reached = verdict else return row
   row.notes.push(reached.note)
-  if reached is :stalled | :out_of_time { row.reasons = stall.explain(controller) }
-  if reached == :out_of_time and silences.ended > 0 {
-    times = silences.ended.with_noun("time")
-    row.reasons.push("hosts went silent and came back {times}, so a longer timeout may help")
+  if reached is :stalled | :out_of_time {
+    row.reasons = stall.explain(controller, silences, is_out_of_time: reached == :out_of_time)
   }
 
   row
@@ -115,8 +106,9 @@ fn apply_with_note(edit cluster: Cluster, due: Scheduled) -> Text {
 // With no clock or other port to use, a run can only depend on its scenario and that one's seed.
 pub fn run(scenario: Scenario) -> Run uses nothing {
   Scenario { environment, events, versions, .. } = scenario
-  last_tick = (events.last()?.tick else 0) + scenario.patience
-  var cluster = warmed_up(scenario), silences = Silences {}
+  last_event = events.last()?.tick else 0
+  last_tick = last_event + scenario.patience
+  var cluster = warmed_up(scenario), silences = Silences(since: last_event)
   var shown = verdict_on(cluster, Environment {})  // what the latest row says
   start = Row { tick: none, counts: Counts.of(cluster, versions) }
   var rows: List<Row> = [with_verdict(start, shown, cluster.controller, silences)]
@@ -126,10 +118,9 @@ pub fn run(scenario: Scenario) -> Run uses nothing {
     while events.get(next_event) is some(due) and due.tick == tick {
       notes.push(apply_with_note(edit cluster, due))
       next_event += 1
-      silences = Silences {}
     }
 
-    notes.append(tick_with_notes(edit cluster, environment, edit silences))
+    notes.append(tick_with_notes(edit cluster, environment, tick, edit silences))
     counts = Counts.of(cluster, versions)
     verdict = verdict_on(cluster, environment, is_last_tick: tick == last_tick)
     is_new_verdict = verdict is not none and verdict != shown

@@ -1,7 +1,20 @@
-// Says why a controller that has ordered all it can hasn't finished, from what it knows itself.
+// Says why a run is stalled or out of time, from what the controller knows itself.
 import ./controller { Controller, counted_in, known_ready_in }
 import ./ledger { Ledger, known_ready_on }
 import ./scenario { host_name }
+
+// Every reason, in the order that they're printed.
+pub fn explain(controller: Controller, silences: Silences, is_out_of_time: Bool) -> List<Text> {
+  claim if controller.has_ordered_all() { not result.is_empty() }
+  claim name_closed_hosts(result, controller.ledgers)
+
+  reasons = standing(controller) + causes(controller) + obstacles(controller)
+  prove if controller.has_ordered_all() { not reasons.is_empty() } by {
+    if reasons.is_empty() { unhindered_is_done(controller) }
+  }
+
+  reasons + held_moves(controller) + timeout_advice(silences, is_out_of_time)
+}
 
 fn instances(count: Int) -> Text { count.with_noun("instance", "instances") }
 
@@ -9,6 +22,28 @@ spec fn is_up_to_date(ledger: Ledger) -> Bool {
   every _, entry in ledger.entries {
     not ledger.is_silent and entry.state is :starting | :failed | :ready
   }
+}
+
+// Where the release stands, if it's on trial or the controller has nothing left to do.
+fn standing(controller: Controller) -> List<Text> {
+  claim if result.is_empty() {
+    not controller.rollout.is_on_trial() and not controller.is_done()
+  }
+
+  if controller.trial_size() is some(size) {
+    ready = controller.count(:ready_new)
+    return ["{controller.version} is on trial, with {ready} of {size} known ready"]
+  }
+
+  if not controller.is_done() { return [] }
+
+  // Any other count would have finished the release, and so ended its deadline.
+  if controller.rollout.has_deadline() {
+    return ["{controller.version} can't finish while replicas is 0"]
+  }
+
+  // A run can be out of time just after a fault that the controller hasn't heard of yet.
+  ["the controller sees nothing to do, but its reports are behind"]
 }
 
 // What's wrong, or is still awaited.
@@ -132,32 +167,20 @@ fn held_moves(controller: Controller) -> List<Text> {
   lines
 }
 
-pub fn explain(controller: Controller) -> List<Text> {
-  claim if controller.has_ordered_all() { not result.is_empty() }
-  claim name_closed_hosts(result, controller.ledgers)
+// The silences that have ended, out of those that began in tick `since` or later.
+pub type Silences { since: Int, ongoing: Set<Int> = Set(), ended: Int = 0 }
 
-  if controller.trial_size() is some(size) {
-    ready = controller.count(:ready_new)
-    trial: List<Text> = ["{controller.version} is on trial, with {ready} of {size} known ready"]
-    return trial + causes(controller) + obstacles(controller) + held_moves(controller)
-  }
+pub fn Silences.new(since: Int) -> Silences { Silences { since } }
 
-  if controller.is_done() {
-    // Any other count would have finished the release, and so ended its deadline.
-    if controller.rollout.has_deadline() {
-      return ["{controller.version} can't finish while replicas is 0"]
-    }
+pub fn Silences.note_change(edit self, tick: Int, host: Int, is_silent: Bool) {
+  if tick < @since { return }
+  if is_silent { @ongoing.add(host) } else if @ongoing.swap_remove(host) { @ended += 1 }
+}
 
-    // A run can be out of time just after a fault that the controller hasn't heard of yet.
-    return ["the controller sees nothing to do, but its reports are behind"]
-  }
-
-  reasons = causes(controller) + obstacles(controller)
-  prove if controller.has_ordered_all() { not reasons.is_empty() } by {
-    if reasons.is_empty() { unhindered_is_done(controller) }
-  }
-
-  reasons + held_moves(controller)
+fn timeout_advice(silences: Silences, is_out_of_time: Bool) -> List<Text> {
+  if not is_out_of_time or silences.ended == 0 { return [] }
+  times = silences.ended.with_noun("time")
+  ["hosts went silent and came back {times}, so a longer timeout may help"]
 }
 
 // With no cause and no obstacle, a controller that has ordered all it can is done.
