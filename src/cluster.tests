@@ -1,9 +1,9 @@
 // Random releases, resizes and faults on a bad network. The rules are checked on the hosts' real
 // instances after every tick, with counts and limits that are worked out here.
-import ./orders { Wave, placed_by }
+import ./models/orders { Wave, placed_by }
 import ./protocol { Status }
-import ./reasons
-import ./releases
+import ./models/reasons
+import ./models/releases
 import ./stall
 
 const versions: List<Text> = ["quick", "slow", "broken"]

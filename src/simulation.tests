@@ -5,8 +5,8 @@ import ./cluster { Event }
 import ./host { Behavior }
 import ./limits { Limits }
 import ./network { Conditions }
-import ./reasons
-import ./releases
+import ./models/reasons
+import ./models/releases
 import ./scenario
 import ./timeline
 

@@ -1,7 +1,7 @@
 // A plain model of one wave's orders. It sorts a flat list of instances for each order, and calls
 // none of the controller's functions.
-import ./controller { Action, Controller }
-import ./ledger { State }
+import ../controller { Action, Controller }
+import ../ledger { State }
 
 pub data Placed { host: Size, id: Int, version: Text, state: State }
 

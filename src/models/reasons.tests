@@ -1,8 +1,8 @@
 // A plain model of what may be said of a stall. It counts instances for itself, and calls none of
 // the controller's functions.
-import ./cluster { Cluster }
-import ./controller { Controller }
-import ./ledger { State }
+import ../cluster { Cluster }
+import ../controller { Controller }
+import ../ledger { State }
 
 data Seen { is_new: Bool, state: State }
 data HostView { is_silent: Bool, is_closed: Bool, instances: List<Seen> }

@@ -1,10 +1,10 @@
 // A plain model of trials, finishing and aborts. It goes by the ticks at which things happened, and
 // calls none of the controller's functions.
 import random
-import ./cluster { Event }
-import ./controller { Action, Cause }
-import ./ledger { Ledger, State }
-import ./rollout { Guard }
+import ../cluster { Event }
+import ../controller { Action, Cause }
+import ../ledger { Ledger, State }
+import ../rollout { Guard }
 
 // The numbers are small enough that soaks, deadlines and events often fall in the same tick.
 pub fn random_guard(edit rng: random.Rng) -> Guard {
