@@ -3,137 +3,202 @@
 import ../cluster { Cluster }
 import ../controller { Controller }
 import ../ledger { State }
+import ../limits { Limits }
 
 data Seen { is_new: Bool, state: State }
-data HostView { is_silent: Bool, is_closed: Bool, instances: List<Seen> }
+data HostView { name: Text, is_silent: Bool, is_closed: Bool, instances: List<Seen> }
 
-fn plural(count: Int, noun: Str) -> Text {
-  if count == 1 { "1 {noun}" } else { "{count} {noun}s" }
-}
-
-fn true_reasons(hosts: [HostView], controller: Controller) -> List<Text> {
-  version = controller.version
-  limits = controller.limits
-  ceiling = limits.desired + limits.surge
-  floor = max(limits.desired - limits.unavailable, 0)
-
-  counted = hosts.sum(host => host.instances.size)
-  heard = hosts.filter(host => not host.is_silent).flat_map(host => host.instances)
-  ready = heard.count(seen => seen.state == :ready)
-  ready_old = heard.count(seen => seen.state == :ready and not seen.is_new)
-  unready_new =
-    heard.count(seen => seen.state is :unconfirmed | :starting | :failed and seen.is_new)
-  awaited = heard.count(seen => seen.state is :unconfirmed | :retiring)
-  closed = hosts.filter(host => host.is_closed)
-  leaving = closed.filter(host => not host.is_silent).flat_map(host => host.instances)
-  var missing = limits.desired
-    - heard.count(seen => seen.state != :retiring and seen.is_new)
-    + leaving.count(seen => seen.state != :retiring and seen.is_new)
-  var to_swap = ready_old + leaving.count(seen => seen.state == :ready and seen.is_new)
-  var to_retire = ready_old, sentences = List<(Bool, Text)>()
-  guard = controller.rollout.guard
-  is_on_trial = controller.rollout.stage is :gathering | :soaking(_) | :paused(_)
-  if is_on_trial {
-    canaries = min(guard?.canary else limits.desired, limits.desired)
-    missing = canaries - hosts.sum(host => host.instances.count(seen => seen.is_new))
-    to_swap = ready_old
-    to_retire -= limits.desired - canaries
-    sentence = "{version} is on trial, with {ready - ready_old} of {canaries} known ready"
-    sentences.push((true, sentence))
-  } else if counted == limits.desired and ready - ready_old == counted and leaving.is_empty() {
-    if counted == 0 and guard?.deadline is not none {
-      return ["{version} can't finish while replicas is 0"]
-    }
-
-    return ["the controller sees nothing to do, but its reports are behind"]
-  }
-
-  silent = hosts.count(host => host.is_silent)
-  room = controller.capacity else Int.max_value()
-  full = hosts.count(host => not host.is_silent and host.instances.size >= room)
-  usable =
-    hosts.count(host => not (host.is_closed or host.is_silent) and host.instances.size < room)
-  is_short_with_all_open = missing > 0 and closed.is_empty()
-  cant_create = "can't create {missing} more of {version}"
-  cant_retire = "can't retire {plural(to_retire, "old instance")}"
-
-  for index, host in hosts {
-    held = plural(host.instances.size, "instance")
-    sentence = "h{index + 1} is silent, with {held} counted but not known to be ready"
-    sentences.push((host.is_silent and not host.instances.is_empty(), sentence))
-  }
-
-  sentences.append([
-    (awaited > 0, "waiting for hosts to confirm {plural(awaited, "order")}"),
-    (unready_new > 0, "{version} has {plural(unready_new, "instance")} not ready"),
-    (
-      to_swap > 0 and limits.surge + limits.unavailable == 0,
-      "surge and unavailable are both 0, which leaves no room for a swap",
-    ),
-    (
-      missing > 0 and counted >= ceiling,
-      "{cant_create}: {counted} counted, and the ceiling is {ceiling}",
-    ),
-    (is_short_with_all_open and full == hosts.size, "{cant_create}: every host is full"),
-    (is_short_with_all_open and silent == hosts.size, "{cant_create}: every host is silent"),
-    (
-      is_short_with_all_open and full > 0 and silent > 0 and full + silent == hosts.size,
-      "{cant_create}: every host is full or silent",
-    ),
-    (
-      missing > 0 and usable == 0 and not closed.is_empty(),
-      "{cant_create}: every host is closed, full or silent",
-    ),
-    (
-      to_retire > 0 and ready <= floor,
-      "{cant_retire}: {ready} known ready, and the floor is {floor}",
-    ),
-  ])
-
-  for index, host in hosts {
-    serving = host.instances.count(seen => seen.state == :ready)
-    is_held = host.is_closed and not host.is_silent and serving > 0
-    cant_move = "can't move {plural(serving, "instance")} off h{index + 1}"
-    sentences.append([
-      (is_held and is_on_trial, "{cant_move}: {version} is on trial"),
-      (
-        is_held and not is_on_trial and ready <= floor,
-        "{cant_move}: {ready} known ready, and the floor is {floor}",
-      ),
-    ])
-  }
-
-  sentences.filter(pair => pair.0).map(pair => pair.1)
-}
-
-fn views_from_ledgers(controller: Controller) -> List<HostView> {
-  controller.ledgers.map(ledger => HostView {
-    is_silent: ledger.is_silent,
-    is_closed: ledger.is_closed,
-    instances: ledger.entries.map((_, entry) => Seen {
-      is_new: entry.version == controller.version,
-      state: entry.state,
-    }),
-  })
+// All that the reasons go by.
+data View {
+  hosts: List<HostView>,
+  version: Text,
+  limits: Limits,
+  capacity: Int,
+  canaries: Int?,  // This is none unless the release is on trial.
+  has_deadline: Bool,
 }
 
 // Every reason that's true of the controller's ledgers.
-pub fn as_known(controller: Controller) -> List<Text> {
-  true_reasons(views_from_ledgers(controller), controller)
-}
+pub fn as_known(controller: Controller) -> List<Text> { View(controller).true_reasons() }
 
 // Every reason that's true of the real hosts of a cluster at rest. Only what's counted on a host
 // that can't be reached is taken from its ledger.
 pub fn in_fact(cluster: Cluster) -> List<Text> {
-  var hosts = views_from_ledgers(cluster.controller)
+  var view = View(cluster.controller)
   for index, site in cluster.sites {
-    hosts[index].is_silent = site.is_cut or not site.host.is_up
-    if hosts[index].is_silent { continue }
-    hosts[index].instances = site.host.instances.map((_, instance) => Seen {
+    edit host = view.hosts[index]
+    host.is_silent = site.is_cut or not site.host.is_up
+    if host.is_silent { continue }
+    host.instances = site.host.instances.map((_, instance) => Seen {
       is_new: instance.version == cluster.controller.version,
       state: if instance.status == :ready { :ready } else { :failed },
     })
   }
 
-  true_reasons(hosts, cluster.controller)
+  view.true_reasons()
+}
+
+fn View.new(controller: Controller) -> View {
+  Controller { version, limits, rollout, .. } = controller
+  var hosts = List<HostView>()
+  for index, ledger in controller.ledgers {
+    hosts.push(HostView {
+      name: "h{index + 1}",
+      is_silent: ledger.is_silent,
+      is_closed: ledger.is_closed,
+      instances: ledger.entries.map((_, entry) => Seen {
+        is_new: entry.version == version,
+        state: entry.state,
+      }),
+    })
+  }
+
+  is_on_trial = rollout.stage is :gathering | :soaking(_) | :paused(_)
+  canary = rollout.guard?.canary else limits.desired
+  View {
+    hosts,
+    version,
+    limits,
+    capacity: controller.capacity else Int.max_value(),
+    canaries: if is_on_trial { min(canary, limits.desired) } else { none },
+    has_deadline: rollout.guard?.deadline is not none,
+  }
+}
+
+fn View.true_reasons(self) -> List<Text> {
+  if @canaries is none and @is_done() { return [@why_it_only_seems_done()] }
+  @on_trial()
+    + @silent_hosts()
+    + @awaited()
+    + @not_ready()
+    + @no_swap()
+    + @at_the_ceiling()
+    + @no_room()
+    + @cant_retire()
+    + @cant_move()
+}
+
+// Counts
+
+fn View.counted(self) -> List<Seen> { @hosts.flat_map(host => host.instances) }
+
+fn View.heard(self) -> List<Seen> {
+  @hosts.filter(host => not host.is_silent).flat_map(host => host.instances)
+}
+
+fn View.known_ready(self) -> Int { @heard().count(seen => seen.state == :ready) }
+fn View.ready_new(self) -> Int { @heard().count(seen => seen.state == :ready and seen.is_new) }
+fn View.ready_old(self) -> Int { @known_ready() - @ready_new() }
+fn View.floor(self) -> Int { max(@limits.desired - @limits.unavailable, 0) }
+
+fn View.to_move(self) -> List<Seen> {
+  if @canaries is not none { return [] }
+  @hosts.filter(host => host.is_closed and not host.is_silent).flat_map(host => host.instances)
+}
+
+fn View.missing(self) -> Int {
+  if @canaries is some(canaries) { return canaries - @counted().count(seen => seen.is_new) }
+  staying =
+    @hosts.filter(host => not (host.is_closed or host.is_silent)).flat_map(host => host.instances)
+  @limits.desired - staying.count(seen => seen.is_new and seen.state != :retiring)
+}
+
+fn View.is_done(self) -> Bool {
+  @counted().size == @ready_new() == @limits.desired and @to_move().is_empty()
+}
+
+// Sentences
+
+fn plural(count: Int, noun: Str) -> Text {
+  if count == 1 { "1 {noun}" } else { "{count} {noun}s" }
+}
+
+fn say_if(is_true: Bool, sentence: Str) -> List<Text> {
+  if is_true { [sentence] } else { [] }
+}
+
+fn View.why_it_only_seems_done(self) -> Text {
+  if @limits.desired == 0 and @has_deadline { return "{@version} can't finish while replicas is 0" }
+  "the controller sees nothing to do, but its reports are behind"
+}
+
+fn View.on_trial(self) -> List<Text> {
+  canaries = @canaries else return []
+  ["{@version} is on trial, with {@ready_new()} of {canaries} known ready"]
+}
+
+fn View.silent_hosts(self) -> List<Text> {
+  @hosts.filter(host => host.is_silent and not host.instances.is_empty()).map(host => {
+    held = plural(host.instances.size, "instance")
+    "{host.name} is silent, with {held} counted but not known to be ready"
+  })
+}
+
+fn View.awaited(self) -> List<Text> {
+  count = @heard().count(seen => seen.state is :unconfirmed | :retiring)
+  say_if(count > 0, "waiting for hosts to confirm {plural(count, "order")}")
+}
+
+fn View.not_ready(self) -> List<Text> {
+  count = @heard().count(seen => seen.is_new and seen.state is :unconfirmed | :starting | :failed)
+  say_if(count > 0, "{@version} has {plural(count, "instance")} not ready")
+}
+
+fn View.no_swap(self) -> List<Text> {
+  needs_swap = @ready_old() > 0 or @to_move().any(seen => seen.state == :ready)
+  say_if(
+    needs_swap and @limits.surge + @limits.unavailable == 0,
+    "surge and unavailable are both 0, which leaves no room for a swap",
+  )
+}
+
+fn View.cant_create(self, why: Str) -> List<Text> {
+  say_if(@missing() > 0, "can't create {@missing()} more of {@version}: {why}")
+}
+
+fn View.at_the_ceiling(self) -> List<Text> {
+  ceiling = @limits.desired + @limits.surge
+  if @counted().size < ceiling { return [] }
+  @cant_create("{@counted().size} counted, and the ceiling is {ceiling}")
+}
+
+fn View.no_room(self) -> List<Text> {
+  usable = @hosts.filter(host => not (host.is_closed or host.is_silent))
+  if usable.any(host => host.instances.size < @capacity) { return [] }
+  if @hosts.any(host => host.is_closed) {
+    return @cant_create("every host is closed, full or silent")
+  }
+
+  if usable.size == @hosts.size { return @cant_create("every host is full") }
+  @cant_create(
+    if usable.is_empty() { "every host is silent" } else { "every host is full or silent" }
+  )
+}
+
+fn View.at_the_floor(self, what: Str) -> List<Text> {
+  say_if(
+    @known_ready() <= @floor(),
+    "{what}: {@known_ready()} known ready, and the floor is {@floor()}",
+  )
+}
+
+fn View.cant_retire(self) -> List<Text> {
+  kept = @limits.desired - (@canaries else @limits.desired)
+  count = @ready_old() - kept
+  if count > 0 {
+    @at_the_floor("can't retire {plural(count, "old instance")}")
+  } else {
+    []
+  }
+}
+
+fn View.cant_move(self) -> List<Text> {
+  @hosts.filter(host => host.is_closed and not host.is_silent).flat_map(host => @held_on(host))
+}
+
+fn View.held_on(self, host: HostView) -> List<Text> {
+  count = host.instances.count(seen => seen.state == :ready)
+  if count == 0 { return [] }
+  what = "can't move {plural(count, "instance")} off {host.name}"
+  if @canaries is none { @at_the_floor(what) } else { ["{what}: {@version} is on trial"] }
 }
