@@ -33,6 +33,9 @@ fn Controller.wave(edit self) -> Text {
   words.join(" ")
 }
 
+// The ids that haven't been retired, by host, as in "[[0, 1], [1]]".
+fn Controller.kept(self) -> Text { "{@ledgers.map(ledger => ledger.orders().wanted.keys())}" }
+
 // Four ready instances of v1, on two hosts.
 fn running(surge: Count, unavailable: Count, capacity: Int? = none) -> Controller {
   var controller = Controller("v1", Limits { desired: 4, surge, unavailable }, 2, capacity)
@@ -41,9 +44,17 @@ fn running(surge: Count, unavailable: Count, capacity: Int? = none) -> Controlle
   controller
 }
 
+// Releases and rollbacks
+
 test "instances are spread over the hosts" {
   controller = running(surge: 1, unavailable: 1)
   expect controller.ledgers.map(ledger => ledger.entries.size) == [2, 2] and controller.is_done()
+}
+
+test "nothing is created on a full host" {
+  var controller = running(surge: 2, unavailable: 0, capacity: 2)
+  controller.release("v2")
+  expect controller.wave() == ""
 }
 
 test "a release goes in waves that use the whole surge and unavailability" {
@@ -99,6 +110,8 @@ test "each rollback goes one release further back, and a repeated release isn't 
   expect not controller.roll_back() and controller.version == "v1"
 }
 
+// Resizing
+
 test "resizing creates or retires just the difference" {
   var controller = running(surge: 1, unavailable: 3)
   controller.limits.desired = 6
@@ -117,11 +130,45 @@ test "shrinking during a stuck release gets back under the ceiling" {
   expect controller.wave() == "-v1 -v2 -v2"
 }
 
-test "nothing is created on a full host" {
-  var controller = running(surge: 2, unavailable: 0, capacity: 2)
-  controller.release("v2")
-  expect controller.wave() == ""
+// An instance that isn't ready, and what its host last said of it, if anything.
+data Unready { host: Size, id: Int, status: Status? }
+
+test "a shrink takes failed instances first, by the fullest host, the lowest and then the newest" (
+  seed: u32,
+) {
+  var rng = random.new(seed), unready = List<Unready>()
+  var controller = Controller("v1", Limits { desired: 0, surge: 1, unavailable: 0 }, 3, none)
+  for host in 0..3 {
+    confirmed = rng.below(5)
+    var statuses = Map<Int, Status>()
+    for id in 0..confirmed + rng.below(2) {
+      controller.ledgers[host].create("v1")
+      if id < confirmed {
+        statuses[id] = [Status.starting, :ready, :failed][rng.below(3)]
+      }
+
+      if statuses.get(id) != :ready { unready.push(Unready { host, id, status: statuses.get(id) }) }
+    }
+
+    controller.receive(host, Report { revision: 1, next_id: confirmed, statuses })
+  }
+
+  controller.limits.desired = controller.counted()
+  while not unready.is_empty() {
+    failed = unready.filter(instance => instance.status == :failed)
+    kind = if failed.is_empty() { unready } else { failed }
+    next = kind.sorted_by(instance => {
+      (-kind.count(other => other.host == instance.host), instance.host, -instance.id)
+    })[0]
+
+    controller.limits.desired -= 1
+    expect controller.wave() == "-v1"
+    expect controller.ledgers[next.host].entries[next.id].state == :retiring
+    unready.retain(instance => instance != next)
+  }
 }
+
+// Silent hosts
 
 test "a silent host's instances are replaced elsewhere, but still count toward the ceiling" {
   var controller = running(surge: 1, unavailable: 1)
@@ -129,6 +176,13 @@ test "a silent host's instances are replaced elsewhere, but still count toward t
   expect controller.known_ready() == 2
   expect controller.wave() == "+v1"
   expect controller.ledgers.map(ledger => ledger.entries.size) == [2, 3]
+}
+
+test "a controller that hears from nobody retires nothing healthy" {
+  var controller = running(surge: 4, unavailable: 4)
+  controller.tick(0)
+  controller.release("v2")
+  expect controller.wave() == ""
 }
 
 test "a lower ceiling withdraws just as many of a silent host's creations as it has to" {
@@ -164,50 +218,7 @@ test "a lower ceiling takes an answering host's failed instances first, and leav
   expect controller.ledgers[0].orders().wanted.keys() == [0, 1]
 }
 
-test "a controller that hears from nobody retires nothing healthy" {
-  var controller = running(surge: 4, unavailable: 4)
-  controller.tick(0)
-  controller.release("v2")
-  expect controller.wave() == ""
-}
-
-// An instance, and what its host last said of it, if anything.
-data Placed { host: Size, id: Int, status: Status? }
-
-test "a shrink takes failed instances first, by the fullest host, the lowest and then the newest" (
-  seed: u32,
-) {
-  var rng = random.new(seed), unready = List<Placed>()
-  var controller = Controller("v1", Limits { desired: 0, surge: 1, unavailable: 0 }, 3, none)
-  for host in 0..3 {
-    confirmed = rng.below(5)
-    var statuses = Map<Int, Status>()
-    for id in 0..confirmed + rng.below(2) {
-      controller.ledgers[host].create("v1")
-      if id < confirmed {
-        statuses[id] = [Status.starting, :ready, :failed][rng.below(3)]
-      }
-
-      if statuses.get(id) != :ready { unready.push(Placed { host, id, status: statuses.get(id) }) }
-    }
-
-    controller.receive(host, Report { revision: 1, next_id: confirmed, statuses })
-  }
-
-  controller.limits.desired = controller.counted()
-  while not unready.is_empty() {
-    failed = unready.filter(placed => placed.status == :failed)
-    kind = if failed.is_empty() { unready } else { failed }
-    next = kind.sorted_by(placed => {
-      (-kind.count(other => other.host == placed.host), placed.host, -placed.id)
-    })[0]
-
-    controller.limits.desired -= 1
-    expect controller.wave() == "-v1"
-    expect controller.ledgers[next.host].entries[next.id].state == :retiring
-    unready.retain(placed => placed != next)
-  }
-}
+// Trials
 
 test "a trial swaps only its canaries, and the rest follow when it passes" {
   var controller = running(surge: 4, unavailable: 4)
@@ -258,6 +269,8 @@ test "a rollback tries a release afresh, unless it finished" {
   expect controller.roll_back()
   expect (controller.trial_size() == 1) == (waves == 2)
 }
+
+// Aborts
 
 test "a failure aborts a guarded release back to the latest one that finished" {
   var controller = running(surge: 4, unavailable: 0)
@@ -317,6 +330,8 @@ test "a rollback begins a deadline afresh" {
   for expected in ["", "", "deadline <v1"] { expect controller.wave() == expected }
 }
 
+// Closed hosts
+
 test "nothing is created on a closed host until it's opened" {
   var controller = Controller("v1", Limits { desired: 3, surge: 0, unavailable: 0 }, 2, 2)
   controller.close(0)
@@ -325,9 +340,6 @@ test "nothing is created on a closed host until it's opened" {
   controller.open(0)
   expect controller.wave() == "+v1"
 }
-
-// The ids that haven't been retired, by host, as in "[[0, 1], [1]]".
-fn Controller.kept(self) -> Text { "{@ledgers.map(ledger => ledger.orders().wanted.keys())}" }
 
 test "with none unavailable, a closed host's instances are replaced before they're retired" {
   var controller = running(surge: 1, unavailable: 0)

@@ -8,6 +8,8 @@ fn ending(lines: Str) -> Text {
   (last.notes.last_items(1) + last.reasons).join("\n")
 }
 
+// Releases and limits
+
 test "a broken version" {
   expect ending("unavailable 1; version v2 broken; at 1 release v2") == """
     stalled
@@ -42,6 +44,30 @@ test "full hosts" {
     """
 }
 
+test "instances that fail after they were ready" {
+  expect ending("at 1 fail 3 v1") == "stalled\nv1 has 3 instances not ready"
+}
+
+test "a stall ends when its cause does" {
+  expect ending("version v2 broken; at 1 release v2; at 50 rollback") == "done"
+  expect ending("surge 0; at 1 release v2; at 50 unavailable 1") == "done"
+  expect ending("at 1 crash h2; at 50 restart h2") == "done"
+  expect ending("at 1 fail 3 v1; at 50 recover v1") == "done"
+}
+
+test "a slow release isn't a stall" {
+  expect ending("version v2 startup 500; delay 40; at 1 release v2") == "done"
+}
+
+test "time runs out" {
+  expect ending("delay 9; patience 3; at 1 replicas 3")
+    == "out of time\nwaiting for hosts to confirm 1 order"
+  expect ending("patience 0; at 1 crash h1")
+    == "out of time\nthe controller sees nothing to do, but its reports are behind"
+}
+
+// Silent hosts
+
 test "a crashed host, and no room elsewhere" {
   expect ending("capacity 2; at 1 crash h2") == """
     stalled
@@ -59,34 +85,22 @@ test "a network that loses everything" {
     """
 }
 
-test "instances that fail after they were ready" {
-  expect ending("at 1 fail 3 v1") == "stalled\nv1 has 3 instances not ready"
-}
-
-test "time runs out" {
-  expect ending("delay 9; patience 3; at 1 replicas 3")
-    == "out of time\nwaiting for hosts to confirm 1 order"
-  expect ending("patience 0; at 1 crash h1")
-    == "out of time\nthe controller sees nothing to do, but its reports are behind"
-}
-
-test "a stall ends when its cause does" {
-  expect ending("version v2 broken; at 1 release v2; at 50 rollback") == "done"
-  expect ending("surge 0; at 1 release v2; at 50 unavailable 1") == "done"
-  expect ending("at 1 crash h2; at 50 restart h2") == "done"
-  expect ending("at 1 fail 3 v1; at 50 recover v1") == "done"
-}
-
-test "a slow release isn't a stall" {
-  expect ending("version v2 startup 500; delay 40; at 1 release v2") == "done"
-}
-
 test "a stall isn't called while a host that was just healed is sure to go silent" {
   // h1's next report comes 5 ticks too late, so its failed instance is replaced on h2.
   short_cut = "delay 20; at 1 fail 1 v1; at 30 cut h1; at 45 heal h1"
   expect ending("{short_cut}; at 500 surge 1") == "done"  // That event changes nothing.
   expect ending(short_cut) == "done"
 }
+
+test "a count of silences is written with commas" {
+  // Each host is silent from tick 0 until its first report.
+  text = "running v1\nreplicas 0\nhosts 1200\ntimeout 0\ndelay 3\npatience 3\n"
+  rows = simulation.run(scenario.parse(text + "at 0 release v2 deadline 9")).rows
+  expect rows[rows.size - 1].reasons.last()
+    == "hosts went silent and came back 1,200 times, so a longer timeout may help"
+}
+
+// Guarded releases
 
 test "a trial is only held back from what it would allow" {
   expect ending("version v2 startup 50; patience 9; at 1 release v2 canary 3") == """
@@ -123,6 +137,8 @@ test "a deadline is still pending while replicas is 0" {
   expect ending("{release}; at 8 replicas 0") == "out of time\nv2 can't finish while replicas is 0"
 }
 
+// Closed hosts
+
 test "no room, while a host is closed and once it's open again" {
   closed = "capacity 2; at 1 replicas 0; at 10 close h2; at 20 replicas 5"
   expect ending(closed)
@@ -154,12 +170,4 @@ test "a failed instance holds up a closing, until it recovers" {
     can't move 1 instance off h2: 4 known ready, and the floor is 4
     """
   expect ending("{stuck}; at 50 recover v1") == "done"
-}
-
-test "a count of silences is written with commas" {
-  // Each host is silent from tick 0 until its first report.
-  text = "running v1\nreplicas 0\nhosts 1200\ntimeout 0\ndelay 3\npatience 3\n"
-  rows = simulation.run(scenario.parse(text + "at 0 release v2 deadline 9")).rows
-  expect rows[rows.size - 1].reasons.last()
-    == "hosts went silent and came back 1,200 times, so a longer timeout may help"
 }
