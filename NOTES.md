@@ -62,7 +62,8 @@ They hold during trials, aborts and closings too, however late, lost or repeated
   the reasons gives all that are known ready, even if that's more than it needs.
 - A tick in which `replicas` is 0 makes a soak start over, even a paused one. Once no instances are
   left, the verdict is `done`, even on trial, and a deadline still aborts the release. If `patience`
-  runs out first, the reason is the trial's line, or after the trial `v2 can't finish while replicas is 0`.
+  runs out first, the reason is the trial's line, or after the trial
+  `v2 can't finish while replicas is 0`.
 - A trial can pass and miss its deadline in the same tick, and then both are noted.
 - An abort can land on an earlier release of the same version, as in `abort v1 (failed), rollback to v1`.
 

@@ -3,6 +3,8 @@
 import server/scenarios { CommandResult, run_command, start_command, write_file }
 
 const storm: [u8] = embed "../examples/storm.txt"
+const overlap: [u8] = embed "../examples/overlap.txt"
+const readme: [u8] = embed "../README.md"
 
 fn with_tool(scene: fn()) {
   scenarios.run(main, autostart: false, files: [("storm", storm.utf8_lossy())], scene)
@@ -11,6 +13,17 @@ fn with_tool(scene: fn()) {
 pub fn expect_table(input: Str, expected: Str, exit_code: u8) {
   with_tool(() => {
     expect run_command("", input: input) == CommandResult { exit_code, stdout: "{expected}\n" }
+  })
+}
+
+test "README.md shows its example's whole scenario and output" with scenarios {
+  with_tool(() => {
+    write_file("overlap", overlap)
+    result = run_command("overlap")
+    expect result.exit_code == 0
+    for block in [Text(overlap.utf8_lossy()), result.stdout] {
+      expect readme.contains("```\n{block}```")
+    }
   })
 }
 
