@@ -8,7 +8,7 @@ pub fn explain(controller: Controller, silences: Silences, is_out_of_time: Bool)
   claim if controller.has_ordered_all() { not result.is_empty() }
   claim name_closed_hosts(result, controller.ledgers)
 
-  reasons = standing(controller) + causes(controller) + obstacles(controller)
+  reasons = progress(controller) + causes(controller) + obstacles(controller)
   prove if controller.has_ordered_all() { not reasons.is_empty() } by {
     if reasons.is_empty() { unhindered_is_done(controller) }
   }
@@ -24,8 +24,8 @@ spec fn is_up_to_date(ledger: Ledger) -> Bool {
   }
 }
 
-// Where the release stands, if it's on trial or the controller has nothing left to do.
-fn standing(controller: Controller) -> List<Text> {
+// How far the release has come, if it's on trial or the controller has nothing left to do.
+fn progress(controller: Controller) -> List<Text> {
   claim if result.is_empty() {
     not controller.rollout.is_on_trial() and not controller.is_done()
   }
