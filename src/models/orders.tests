@@ -46,7 +46,7 @@ fn Wave.next_retirement(self) -> Placed? {
   limits = @before.limits
   new = @placed.filter(placed => placed.version == @before.version)
   unready_old = @placed.filter(placed => {
-    not new.has(placed) and placed.state is :unconfirmed | :starting | :failed
+    placed.version != @before.version and placed.state is :unconfirmed | :starting | :failed
   })
 
   stranded = new.filter(placed => placed.state == :unconfirmed and not @is_heard(placed.host))

@@ -80,14 +80,14 @@ fn View.true_reasons(self) -> List<Text> {
 
 // Counts
 
-fn View.counted(self) -> List<Seen> { @hosts.flat_map(host => host.instances) }
+fn View.counted(self) -> Int { @hosts.sum(host => host.instances.size) }
 
-fn View.heard(self) -> List<Seen> {
-  @hosts.filter(host => not host.is_silent).flat_map(host => host.instances)
+fn View.count_heard(self, is_one: fn(Seen) -> Bool) -> Int {
+  @hosts.sum(host => if host.is_silent { 0 } else { host.instances.count(is_one) })
 }
 
-fn View.known_ready(self) -> Int { @heard().count(seen => seen.state == :ready) }
-fn View.ready_new(self) -> Int { @heard().count(seen => seen.state == :ready and seen.is_new) }
+fn View.known_ready(self) -> Int { @count_heard(seen => seen.state == :ready) }
+fn View.ready_new(self) -> Int { @count_heard(seen => seen.state == :ready and seen.is_new) }
 fn View.ready_old(self) -> Int { @known_ready() - @ready_new() }
 fn View.floor(self) -> Int { max(@limits.desired - @limits.unavailable, 0) }
 
@@ -97,14 +97,17 @@ fn View.to_move(self) -> List<Seen> {
 }
 
 fn View.missing(self) -> Int {
-  if @canaries is some(canaries) { return canaries - @counted().count(seen => seen.is_new) }
-  staying =
-    @hosts.filter(host => not (host.is_closed or host.is_silent)).flat_map(host => host.instances)
-  @limits.desired - staying.count(seen => seen.is_new and seen.state != :retiring)
+  if @canaries is some(canaries) {
+    return canaries - @hosts.sum(host => host.instances.count(seen => seen.is_new))
+  }
+
+  unretired = @count_heard(seen => seen.is_new and seen.state != :retiring)
+  moving = @to_move().count(seen => seen.is_new and seen.state != :retiring)
+  @limits.desired - (unretired - moving)
 }
 
 fn View.is_done(self) -> Bool {
-  @counted().size == @ready_new() == @limits.desired and @to_move().is_empty()
+  @counted() == @ready_new() == @limits.desired and @to_move().is_empty()
 }
 
 // Sentences
@@ -135,12 +138,12 @@ fn View.silent_hosts(self) -> List<Text> {
 }
 
 fn View.awaited(self) -> List<Text> {
-  count = @heard().count(seen => seen.state is :unconfirmed | :retiring)
+  count = @count_heard(seen => seen.state is :unconfirmed | :retiring)
   say_if(count > 0, "waiting for hosts to confirm {plural(count, "order")}")
 }
 
 fn View.not_ready(self) -> List<Text> {
-  count = @heard().count(seen => seen.is_new and seen.state is :unconfirmed | :starting | :failed)
+  count = @count_heard(seen => seen.is_new and seen.state is :unconfirmed | :starting | :failed)
   say_if(count > 0, "{@version} has {plural(count, "instance")} not ready")
 }
 
@@ -153,13 +156,14 @@ fn View.no_swap(self) -> List<Text> {
 }
 
 fn View.cant_create(self, why: Str) -> List<Text> {
-  say_if(@missing() > 0, "can't create {@missing()} more of {@version}: {why}")
+  missing = @missing()
+  say_if(missing > 0, "can't create {missing} more of {@version}: {why}")
 }
 
 fn View.at_the_ceiling(self) -> List<Text> {
   ceiling = @limits.desired + @limits.surge
-  if @counted().size < ceiling { return [] }
-  @cant_create("{@counted().size} counted, and the ceiling is {ceiling}")
+  if @counted() < ceiling { return [] }
+  @cant_create("{@counted()} counted, and the ceiling is {ceiling}")
 }
 
 fn View.no_room(self) -> List<Text> {
